@@ -1,0 +1,93 @@
+// What the player does to the limp loop before blowing: the ties, and the stretches to cool.
+import ./animal { Animal }
+import ./ring { Stretch }
+
+pub const chills_allowed = 3
+
+const shortest_tie = 5
+const shortest_chill = 2
+pub const longest_chill = 10
+
+// A tie across no more than this many edges pinches off a limb. A longer one makes a waist.
+const widest_limb = 40
+
+// `length` is a thread's length, as a share of the gap that it was drawn across.
+pub table Pull | title: Str | length: F64 {
+  slack        | "Slack"    | 1.3
+  snug         | "Snug"     | 0.92
+  tight        | "Tight"    | 0.62
+}
+
+pub type Kind = tie(Pull) | chill
+
+pub fn Kind.can_span(self, span: Int) -> Bool {
+  match self {
+    :tie(_) => span >= shortest_tie
+    :chill => shortest_chill <= span <= longest_chill
+  }
+}
+
+// A tie between the two ends of a stretch, or a stretch that's cooled stiff.
+pub data Mark { kind: Kind, stretch: Stretch } where kind.can_span(stretch.span)
+
+// This is none if the stretch is too short or too long for that kind of mark.
+pub fn mark_on(stretch: Stretch, kind: Kind) -> Mark? {
+  if kind.can_span(stretch.span) { Mark { kind, stretch } } else { none }
+}
+
+pub fn Mark.is_tie(self) -> Bool { @kind is :tie(_) }
+
+pub fn Mark.is_chill(self) -> Bool { @kind is :chill }
+
+pub fn Mark.is_limb(self) -> Bool { @is_tie() and @stretch.span <= widest_limb }
+
+pub type Refusal = out_of_ties | out_of_chills | already_there
+
+// Other files can't write these fields, so no page code can go over an allowance.
+pub type Plan { pub readonly animal: Animal, pub readonly marks: List<Mark> }
+  claim @marks.count(mark => mark.is_tie()) <= @animal.ties_allowed
+  claim @marks.count(mark => mark.is_chill()) <= chills_allowed
+
+pub fn Plan.new(animal: Animal) -> Plan { Plan { animal, marks: [] } }
+
+pub fn Plan.ties_left(self) -> Int { @animal.ties_allowed - @marks.count(mark => mark.is_tie()) }
+
+pub fn Plan.chills_left(self) -> Int { chills_allowed - @marks.count(mark => mark.is_chill()) }
+
+pub fn Plan.add(edit self, mark: Mark) {
+  spec has_room = if mark.is_tie() { old @ties_left() > 0 } else { old @chills_left() > 0 }
+  claim succeeds == (has_room and not old @has_twin_of(mark))
+  claim if fails { identical(self, old self) } else { @marks == old @marks + [mark] }
+  claim @animal == old @animal
+
+  if mark.is_tie() and @ties_left() == 0 { fail Refusal.out_of_ties }
+  if mark.is_chill() and @chills_left() == 0 { fail Refusal.out_of_chills }
+  if @has_twin_of(mark) { fail Refusal.already_there }
+  @marks.push(mark)
+}
+
+fn Plan.has_twin_of(self, mark: Mark) -> Bool {
+  @marks.any(other => other.stretch == mark.stretch and other.is_tie() == mark.is_tie())
+}
+
+pub fn Plan.remove(edit self, index: Size) {
+  require index < @marks.size
+
+  _ = @marks.remove(index)
+}
+
+// Does nothing if that mark can't be as long or as short as the stretch.
+pub fn Plan.move(edit self, index: Size, stretch: Stretch) {
+  require index < @marks.size
+
+  @marks[index] = mark_on(stretch, @marks[index].kind) else return
+}
+
+// Does nothing unless that mark is a tie.
+pub fn Plan.set_pull(edit self, index: Size, pull: Pull) {
+  require index < @marks.size
+
+  if @marks[index].is_tie() {
+    @marks[index] = Mark { kind: :tie(pull), stretch: @marks[index].stretch }
+  }
+}

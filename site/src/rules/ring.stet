@@ -1,0 +1,46 @@
+// Places on the loop of sugar. The loop is a ring of beads, numbered clockwise from its right end.
+
+pub const bead_count = 120
+const half_way = bead_count / 2
+
+pub type Bead = Int where 0 <= it < bead_count
+pub type Span = Int where 0 <= it <= half_way
+
+// The bead that's `steps` clockwise from `bead`, or counterclockwise if that's negative.
+pub fn bead_after(bead: Bead, steps: Int) -> Bead { (bead + steps).floor_mod(bead_count) }
+
+// How many steps clockwise it is from one bead to another.
+pub fn steps_between(from: Bead, to: Bead) -> Bead {
+  claim bead_after(from, result) == to
+
+  (to - from).floor_mod(bead_count)
+}
+
+// A part of the loop, which runs clockwise from `start` along `span` edges. Each edge has the
+// number of the bead at which it begins.
+pub data Stretch { start: Bead, span: Span }
+
+// The shorter of the two ways round between two beads.
+pub fn Stretch.between(a: Bead, b: Bead) -> Stretch {
+  claim (result.start == a and result.end() == b) or (result.start == b and result.end() == a)
+
+  if steps_between(a, b) <= half_way {
+    Stretch { start: a, span: steps_between(a, b) }
+  } else {
+    Stretch { start: b, span: steps_between(b, a) }
+  }
+}
+
+pub fn Stretch.end(self) -> Bead { bead_after(@start, @span) }
+
+pub fn Stretch.middle(self) -> Bead { bead_after(@start, @span / 2) }
+
+// Its beads in order, with both ends.
+pub fn Stretch.beads(self) -> List<Bead> {
+  List.filled_by(@span + 1, step => bead_after(@start, step))
+}
+
+pub fn Stretch.has_edge(self, edge: Bead) -> Bool { steps_between(@start, edge) < @span }
+
+// Whether the bead is in the stretch, and isn't one of its ends.
+pub fn Stretch.surrounds(self, bead: Bead) -> Bool { 0 < steps_between(@start, bead) < @span }
