@@ -1,0 +1,85 @@
+// Closed outlines. Their corners lie on a fine grid of whole numbers, so that whether two edges
+// meet, and what it means to move an outline, are exact.
+import vectors { Vec2, vec2 }
+
+// A place in the picture's units, where y runs downward. The limp loop is about 300 units wide.
+pub type Point = Vec2<F64>
+
+const steps_per_unit = 16.0
+const reach = 1_000_000
+
+pub type Coordinate = Int where -reach <= it <= reach
+pub data Corner { x: Coordinate, y: Coordinate }
+
+// The nearest place on the grid.
+pub fn Corner.near(point: Point) -> Corner {
+  Corner {
+    x: (point.x * steps_per_unit).round().to_int_clamped(-reach, reach),
+    y: (point.y * steps_per_unit).round().to_int_clamped(-reach, reach),
+  }
+}
+
+pub fn Corner.point(self) -> Point { grid_point(@x, @y) }
+
+pub fn grid_point(x: Int, y: Int) -> Point { vec2(F64(x), F64(y)) / steps_per_unit }
+
+// The position after `index` in a closed outline, where the first follows the last.
+pub fn next_index(index: Size, size: Size) -> Size {
+  if index + 1 < size { index + 1 } else { 0 }
+}
+
+// The area inside, which is positive if the points run clockwise on the screen.
+pub fn area(points: [Point]) -> F64 {
+  var twice = 0.0
+  for index, point in points { twice += point.cross(points[next_index(index, points.size)]) }
+  twice / 2.0
+}
+
+// The point on which the shape would balance, if it were cut out of card.
+pub fn center(points: [Point]) -> Point {
+  size = area(points)
+  var moment = vec2(0.0, 0.0)
+  if size == 0.0 { return points.first() else moment }
+
+  for index, point in points {
+    next = points[next_index(index, points.size)]
+    moment += (point + next) * point.cross(next)
+  }
+
+  moment / (6.0 * size)
+}
+
+pub fn centered(points: [Point]) -> List<Point> {
+  middle = center(points)
+  points.map(point => point - middle)
+}
+
+// Rounds off an outline by cutting each corner in two.
+pub fn rounded(points: [Point]) -> List<Point> {
+  var cut = List<Point>()
+  for index, point in points {
+    next = points[next_index(index, points.size)]
+    cut.extend([point.mix(next, 0.25), point.mix(next, 0.75)])
+  }
+
+  cut
+}
+
+// Whether the line from a to b crosses or touches the line from c to d.
+pub fn lines_meet(a: Corner, b: Corner, c: Corner, d: Corner) -> Bool {
+  ranges_meet(a.x, b.x, c.x, d.x)
+    and ranges_meet(a.y, b.y, c.y, d.y)
+    and straddle(side(a, b, c), side(a, b, d))
+    and straddle(side(c, d, a), side(c, d, b))
+}
+
+fn ranges_meet(a: Int, b: Int, c: Int, d: Int) -> Bool {
+  min(a, b) <= max(c, d) and min(c, d) <= max(a, b)
+}
+
+// Its sign says which side of the line a corner is on, and it's 0 for one that's on the line.
+fn side(from: Corner, to: Corner, corner: Corner) -> Int {
+  (to.x - from.x) * (corner.y - from.y) - (to.y - from.y) * (corner.x - from.x)
+}
+
+fn straddle(a: Int, b: Int) -> Bool { min(a, b) <= 0 <= max(a, b) }

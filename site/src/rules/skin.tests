@@ -1,0 +1,34 @@
+import vectors { vec2 }
+
+test "the whole skin can swell" {
+  var skin = Skin.limp()
+  doubled = limp.points.map(point => Corner.near(point * 2.0))
+  skin.move_toward(doubled)
+  expect skin.corners == doubled
+}
+
+test "a bead that would go through the far side stays, and the others move" {
+  var skin = Skin.limp()
+  var proposed = copy skin.corners
+  proposed[30] = Corner.near(vec2(0.0, -200.0))
+  proposed[0] = Corner.near(vec2(200.0, 0.0))
+  skin.move_toward(proposed)
+  expect skin.corners[30] == Skin.limp().corners[30]
+  expect skin.corners[0] == proposed[0]
+}
+
+test "the loop can't be pinched into two" {
+  var skin = Skin.limp()
+  var proposed = copy skin.corners
+  proposed[30] = proposed[90]
+  skin.move_toward(proposed)
+  expect skin == Skin.limp()
+}
+
+test "any proposal is settled, however wild" (moves: List<(Bead, Corner)>) {
+  var skin = Skin.limp()
+  var proposed = copy skin.corners
+  for (bead, corner) in moves { proposed[bead] = corner }
+  skin.move_toward(proposed)
+  expect find_clash(skin.corners) is none
+}
