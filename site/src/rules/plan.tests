@@ -1,12 +1,4 @@
-import ./ring { Bead, Span }
-
-fn tie(start: Bead, span: Span, pull: Pull = :snug) -> Mark {
-  Mark { kind: :tie(pull), stretch: Stretch { start, span } }
-}
-
-fn chill(start: Bead, span: Span) -> Mark {
-  Mark { kind: :chill, stretch: Stretch { start, span } }
-}
+import ./helpers { chill, tie }
 
 test "a swan takes three ties, and a fourth only once one has been cut" {
   var plan = Plan(:swan)

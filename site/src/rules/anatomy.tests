@@ -1,0 +1,26 @@
+import ./helpers { chill, plan_of, tie }
+
+fn hoop_ends(anatomy: Anatomy) -> List<(Int, Int)> {
+  anatomy.hoops.map(hoop => (Int(hoop.thread.from), Int(hoop.thread.to)))
+}
+
+test "a short tie pinches off the edges between its ends, unless they're cooled" {
+  anatomy = Anatomy.of(plan_of([tie(10, 6), chill(14, 3)]))
+  expect anatomy.edges[9..18]
+    == [:free, :pinched, :pinched, :pinched, :pinched, :cold, :cold, :cold, :free]
+  expect anatomy.trunk[9..13] == [9, 10, 16, 17]
+  expect hoop_ends(anatomy) == [(11, 15), (12, 14)]
+}
+
+test "a tie across the middle is only a thread" {
+  anatomy = Anatomy.of(plan_of([tie(30, 60, pull: :tight)]))
+  expect anatomy.hoops.is_empty() and anatomy.edges.all(sugar => sugar == :free)
+  gap = (limp.points[90] - limp.points[30]).length()
+  expect anatomy.ties[0].at(0.0) == Thread { from: 30, to: 90, length: gap }
+  expect anatomy.ties[0].at(1.0).length.is_near(gap * 0.62, 1e-9)
+}
+
+test "a neck's hoops skip the muzzle that grows out of it" {
+  anatomy = Anatomy.of(plan_of([tie(60, 12), tie(62, 5)]))
+  expect hoop_ends(anatomy) == [(61, 71), (62, 70), (67, 69), (63, 66), (64, 65)]
+}
