@@ -65,6 +65,12 @@ pub fn rounded(points: [Point]) -> List<Point> {
   cut
 }
 
+// How far along a line its nearest place to `point` is, from 0 at one end to 1 at the other.
+pub fn share_along(from: Point, to: Point, point: Point) -> F64 {
+  line = to - from
+  (line.dot(point - from) / max(line.length_squared(), 1e-9)).clamp(0.0, 1.0)
+}
+
 // Whether the line from a to b crosses or touches the line from c to d.
 pub fn lines_meet(a: Corner, b: Corner, c: Corner, d: Corner) -> Bool {
   ranges_meet(a.x, b.x, c.x, d.x)

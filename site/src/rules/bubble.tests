@@ -1,0 +1,64 @@
+import ./helpers { chill, plan_of, tie }
+import ./plan { Mark, Pull }
+import ./ring { Bead }
+
+const breath = 110_000.0
+
+fn blown(marks: [Mark]) -> List<Point> {
+  var bubble = Bubble(plan_of(marks), breath)
+  bubble.finish()
+  bubble.skin.corners.map(corner => corner.point())
+}
+
+fn distance(points: [Point], a: Bead, b: Bead) -> F64 { (points[a] - points[b]).length() }
+
+test "with no ties, the loop swells all round until it holds the breath" {
+  points = blown([])
+  expect area(points).is_near(breath, breath / 100.0)
+  for bead, point in points { expect point.length() > 1.2 * limp.points[bead].length() }
+}
+
+test "a tie under the belly makes a long leg that points down" {
+  points = blown([tie(24, 12)])
+  leg = points[30] - points[24].mix(points[36], 0.5)
+  expect leg.y > 140.0 and leg.x.abs() < 25.0
+  expect distance(points, 27, 33) < distance(points, 24, 36)
+}
+
+test "a tie holds its ends to its length, against the air" {
+  for pull in Pull.all {
+    length = distance(limp.points, 30, 90) * pull.length
+    expect distance(blown([tie(30, 60, pull: pull)]), 30, 90).is_near(length, length / 50.0)
+  }
+}
+
+test "a slack tie doesn't hold open a gap that other ties have closed" {
+  others = [tie(29, 60, pull: :tight), tie(31, 60, pull: :tight)]
+  expect blown(others + [tie(30, 60, pull: :slack)]) == blown(others)
+}
+
+test "a cooled stretch keeps its length and its curve" {
+  points = blown([chill(55, 10)])
+  for (a, b) in [(55, 65), (55, 60), (60, 65), (57, 58)] {
+    expect distance(points, a, b).is_near(distance(limp.points, a, b), 0.2)
+  }
+}
+
+test "cooling one side of a limb bends it to that side" {
+  straight = blown([tie(20, 20)])[30]
+  expect blown([tie(20, 20), chill(21, 4)])[30].x > straight.x + 30.0
+  expect blown([tie(20, 20), chill(35, 4)])[30].x < straight.x - 30.0
+}
+
+// Every plan that a player could draw, with knots that cross and stretches that overlap.
+test "any plan blows a piece that's right side out and fits on a stall" (marks: List<Mark>) {
+  set_time_limit(2m)
+  var plan = Plan(:horse)
+  for mark in marks {
+    _ = plan.add(mark) catch _ {}
+  }
+
+  points = blown(plan.marks)
+  expect area(points) > 5000.0
+  expect outline.centered(points).all(point => point.length() < 900.0)
+}
