@@ -101,7 +101,7 @@ fn Bubble.step(edit self, lengths: [F64], threads: [Thread], contacts: [Contact]
 
   forces.inflate(edit @points, @earlier_points)
   forces.smooth(edit @points, @earlier_points, lengths)
-  forces.remember_shape(edit @points, @earlier_points, @anatomy.trunk)
+  forces.remember_shape(edit @points, @earlier_points, @anatomy.trunk, lengths)
   forces.keep_lengths(edit @points, lengths)
   for thread in threads { thread.pull(edit @points) }
   for chill in @anatomy.chills { forces.keep_stiff(edit @points, chill) }

@@ -50,6 +50,13 @@ test "cooling one side of a limb bends it to that side" {
   expect blown([tie(20, 20), chill(35, 4)])[30].x < straight.x - 30.0
 }
 
+test "free sugar bulges smoothly, however hard the ties squeeze it" {
+  points = blown([tie(10, 50, pull: :tight), tie(70, 12, pull: :tight)])
+  for bead in 13..58 {
+    expect (points[bead] - points[bead - 1]).cross(points[bead + 1] - points[bead]) > -1.0
+  }
+}
+
 // Every plan that a player could draw, with knots that cross and stretches that overlap.
 test "any plan blows a piece that's right side out and fits on a stall" (marks: List<Mark>) {
   set_time_limit(2m)

@@ -42,7 +42,7 @@ pub fn smooth(edit points: [Point], before: [Point], lengths: [F64]) {
 
 // Sugar is thick, so the trunk leans toward a larger copy of the limp loop. That keeps the animal
 // upright, and makes a limb come out on the side where it was tied.
-pub fn remember_shape(edit points: [Point], before: [Point], trunk: [Bead]) {
+pub fn remember_shape(edit points: [Point], before: [Point], trunk: [Bead], lengths: [F64]) {
   if trunk.size < 2 { return }
   (middle, limp_middle) = (mean(before, trunk), mean(limp.points, trunk))
   var reach = 0.0, limp_reach = 0.0
@@ -54,8 +54,15 @@ pub fn remember_shape(edit points: [Point], before: [Point], trunk: [Bead]) {
 
   for bead in trunk {
     home = middle + (limp.points[bead] - limp_middle) * (reach / limp_reach)
-    points[bead] += (home - before[bead]) * memory
+    nudge = (home - before[bead]) * memory
+
+    // If this could be stronger than the air, it would pull the skin into wrinkles.
+    points[bead] += eased_below(nudge, pressure * (lengths[previous(bead)] + lengths[bead]) / 2.0)
   }
+}
+
+fn eased_below(nudge: Point, limit: F64) -> Point {
+  nudge / (1.0 + nudge.length_squared() / (limit * limit)).sqrt()
 }
 
 // Takes the even edges and then the odd ones, so that nothing creeps round the loop.
