@@ -3,7 +3,7 @@
 pub table Animal | title: Str | ties_allowed: Int {
   horse          | "Horse"    | 7
   goldfish       | "Goldfish" | 4
-  swan           | "Swan"     | 3
+  swan           | "Swan"     | 4
   rabbit         | "Rabbit"   | 5
   elephant       | "Elephant" | 5
   giraffe        | "Giraffe"  | 7

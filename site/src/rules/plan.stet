@@ -76,11 +76,12 @@ pub fn Plan.remove(edit self, index: Size) {
   _ = @marks.remove(index)
 }
 
-// Does nothing if that mark can't be as long or as short as the stretch.
+// Does nothing if that mark can't span the stretch, or another like it is there already.
 pub fn Plan.move(edit self, index: Size, stretch: Stretch) {
   require index < @marks.size
 
-  @marks[index] = mark_on(stretch, @marks[index].kind) else return
+  moved = mark_on(stretch, @marks[index].kind) else return
+  if not @has_twin_of(moved) { @marks[index] = moved }
 }
 
 // Does nothing unless that mark is a tie.

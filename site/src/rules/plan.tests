@@ -1,12 +1,12 @@
 import ./helpers { chill, tie }
 
-test "a swan takes three ties, and a fourth only once one has been cut" {
+test "a swan takes four ties, and a fifth only once one has been cut" {
   var plan = Plan(:swan)
-  for start in [0, 20, 40] { plan.add(tie(start, 10)) }
+  for start in [0, 20, 40, 80] { plan.add(tie(start, 10)) }
   expect plan.add(tie(60, 10)) fails Refusal.out_of_ties
   plan.remove(1)
   plan.add(tie(60, 10))
-  expect plan.marks == [tie(0, 10), tie(40, 10), tie(60, 10)]
+  expect plan.marks == [tie(0, 10), tie(40, 10), tie(80, 10), tie(60, 10)]
 }
 
 test "cooled stretches have their own allowance" {
@@ -21,6 +21,9 @@ test "the same two beads can't be tied twice, but a tied stretch can be cooled" 
   plan.add(tie(5, 8))
   expect plan.add(tie(5, 8, pull: :tight)) fails Refusal.already_there
   plan.add(chill(5, 8))
+  plan.add(tie(6, 8))
+  plan.move(2, Stretch { start: 5, span: 8 })
+  expect plan.marks == [tie(5, 8), chill(5, 8), tie(6, 8)]
 }
 
 test "a mark isn't moved to a stretch that it can't span" {

@@ -1,0 +1,24 @@
+import ./outline { area }
+import ./recipe
+
+fn blow(plan: Plan) -> Piece {
+  var blown = start_bubble(plan)
+  blown.finish()
+  judge(plan, blown)
+}
+
+test "a plain ball earns no star, and the master's recipe earns three" {
+  animal = each(Animal.all)
+  expect blow(Plan(animal)).stars() == 0
+  expect blow(recipe.masters(animal)).stars() == 3
+}
+
+test "the cells that are counted add up to the two shapes' areas" {
+  piece = blow(recipe.masters(each(Animal.all)))
+  (sugar, shadow) = (area(piece.points), silhouette_of(piece.plan.animal).area())
+  Overlap { shared, spilled, unfilled } = piece.overlap
+  expect (9.0 * F64(shared + spilled)).is_near(sugar, sugar / 100.0)
+  expect (9.0 * F64(shared + unfilled)).is_near(shadow, shadow / 100.0)
+}
+
+expect [55, 56, 65, 66, 75, 76].map(likeness => stars_for(:horse, likeness)) == [0, 1, 1, 2, 2, 3]
