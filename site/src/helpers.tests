@@ -1,0 +1,40 @@
+import test_tabs { BrowserTab, TestColor, css, open_blank_tab, wait }
+import vectors { vec2 }
+import ./rules/animal { Animal }
+import ./rules/camera { Camera }
+import ./rules/outline { Point }
+import ./rules/silhouette { silhouette_of }
+
+pub const stage = css("#stage")
+
+pub fn open_stall(address: Str = "/") -> BrowserTab {
+  tab = open_blank_tab()
+  tab.resize(1200, 760)
+  tab.set_frame_rate(5)
+  tab.visit(address)
+  wait(400ms)
+  tab
+}
+
+// Where a place in the picture is on the canvas, while the player is tying.
+pub fn pixel_of(tab: BrowserTab, point: Point, animal: Animal = :horse) -> Point {
+  box = tab.bounding_box(stage)
+  Camera.for_tying(silhouette_of(animal).points, vec2(box.width, box.height)).to_screen(point)
+}
+
+pub type Paint = night | silhouette | amber | thread | frost
+
+// What the canvas shows at a place in the picture.
+pub fn paint_at(tab: BrowserTab, point: Point, animal: Animal = :horse) -> Paint {
+  pixel = pixel_of(tab, point, animal: animal)
+  paint_of(tab.color_at(stage, pixel.x, pixel.y))
+}
+
+pub fn paint_of(color: TestColor) -> Paint {
+  if color.b > 200 and color.b > color.r { return :frost }
+  if color.r > 180 {
+    return if color.g < 90 { :thread } else { :amber }
+  }
+
+  if color.b > 90 { :silhouette } else { :night }
+}

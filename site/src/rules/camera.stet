@@ -1,0 +1,37 @@
+// Which part of the picture shows on the canvas, and how large.
+import vectors { vec2 }
+import ./outline { Point }
+
+// `size` is the canvas's, in CSS pixels, and `scale` is how many of those make one unit.
+pub data Camera { size: Point, center: Point, scale: F64 }
+
+// Shows all of the points, with a margin of that many units.
+pub fn Camera.showing(points: [Point], size: Point, margin: F64) -> Camera {
+  var low = vec2(0.0, 0.0), high = vec2(0.0, 0.0)
+  for point in points {
+    low = low.min(point)
+    high = high.max(point)
+  }
+
+  room = size / (high - low + 2.0 * margin)
+  Camera { size, center: low.mix(high, 0.5), scale: min(room.x, room.y) }
+}
+
+// Shows the whole silhouette, unless the loop would then be too small for a finger.
+pub fn Camera.for_tying(silhouette: [Point], size: Point) -> Camera {
+  whole = Camera.showing(silhouette, size, 36.0)
+  if whole.scale >= 0.7 { return whole }
+  Camera { size, center: vec2(0.0, 0.0), scale: min(min(size.x / 390.0, size.y / 260.0), 1.0) }
+}
+
+pub fn Camera.mix(self, other: Camera, share: F64) -> Camera {
+  Camera {
+    size: @size,
+    center: @center.mix(other.center, share),
+    scale: @scale + (other.scale - @scale) * share,
+  }
+}
+
+pub fn Camera.to_screen(self, point: Point) -> Point { (point - @center) * @scale + @size / 2.0 }
+
+pub fn Camera.to_picture(self, pixel: Point) -> Point { (pixel - @size / 2.0) / @scale + @center }

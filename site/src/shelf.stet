@@ -1,0 +1,22 @@
+// The row of animals to choose from.
+import ./bench
+import ./figure { framing, path_of }
+import ./rules/animal { Animal }
+import ./rules/silhouette { silhouette_of }
+
+pub view Shelf() {
+  <nav class="shelf" aria-label="Animals">
+    for animal in Animal.all { <Place animal={animal}/> }
+  </nav>
+}
+
+view Place(animal: Animal) {
+  live points = silhouette_of(animal).points
+
+  <button class="plain" aria-pressed={bench.plan.animal == animal} on.click={bench.choose(animal)}>
+    <svg viewBox="0 0 100 100" aria-hidden="true">
+      <path class="shadow" d={path_of(@points, framing(@points))}/>
+    </svg>
+    <span>{animal.title}</span>
+  </button>
+}
