@@ -60,6 +60,38 @@ main {
   position: absolute;
   width: 100%;
   height: 100%;
+  cursor: crosshair;
+  touch-action: none;
+}
+
+.caption {
+  position: absolute;
+  inset: auto 0.5rem 0.5rem;
+  width: fit-content;
+  margin: auto;
+  padding: 0.3rem 0.9rem;
+  border-radius: 1rem;
+  background: rgb(16 14 32 / 0.78);
+  color: #f3e6d2;
+  font-size: 0.9rem;
+  line-height: 1.3;
+  text-align: center;
+  pointer-events: none;
+}
+
+.caption.complaint {
+  background: #9c1f24;
+  color: white;
+}
+
+.panel {
+  display: flex;
+  flex-direction: column;
+  gap: 0.75rem;
+  overflow-y: auto;
+  padding: 0.9rem;
+  border-radius: 1rem;
+  background: var(--panel);
 }
 
 @media (max-width: 52rem) {

@@ -1,4 +1,6 @@
 // Tie a Sugar Horse: draw threads across a loop of warm sugar, and blow it into an animal.
+import ./caption { Caption }
+import ./tools { Tools }
 import ./shelf { Shelf }
 import ./stage { Stage }
 
@@ -12,7 +14,8 @@ view Page() {
       <Shelf/>
     </header>
     <main>
-      <div class="stage"><Stage/></div>
+      <div class="stage"><Stage/><Caption/></div>
+      <aside class="panel"><Tools/></aside>
     </main>
   </div>
 }

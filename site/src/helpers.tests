@@ -2,6 +2,8 @@ import test_tabs { BrowserTab, TestColor, css, open_blank_tab, wait }
 import vectors { vec2 }
 import ./rules/animal { Animal }
 import ./rules/camera { Camera }
+import ./rules/limp
+import ./rules/ring { Bead }
 import ./rules/outline { Point }
 import ./rules/silhouette { silhouette_of }
 
@@ -38,3 +40,26 @@ pub fn paint_of(color: TestColor) -> Paint {
 
   if color.b > 90 { :silhouette } else { :night }
 }
+
+pub fn point_to(tab: BrowserTab, point: Point, animal: Animal = :horse) {
+  pixel = pixel_of(tab, point, animal: animal)
+  tab.point_at(stage, pixel.x, pixel.y)
+}
+
+pub fn drag(tab: BrowserTab, from: Point, to: Point, animal: Animal = :horse) {
+  point_to(tab, from, animal: animal)
+  tab.pointer_down()
+  point_to(tab, to, animal: animal)
+  tab.pointer_up()
+}
+
+pub fn drag_beads(tab: BrowserTab, from: Bead, to: Bead, animal: Animal = :horse) {
+  drag(tab, limp.points[from], limp.points[to], animal: animal)
+}
+
+// How many ties are left, and then how many stretches to cool.
+pub fn supplies(tab: BrowserTab) -> List<Text> { tab.texts(css(".tools small")) }
+
+pub fn caption(tab: BrowserTab) -> Text { tab.texts(css(".caption"))[0] }
+
+pub const ice = css(".tools .ice")

@@ -1,6 +1,7 @@
 // The canvas, which is painted again whenever what it shows has changed.
 import browser
 import vectors { vec2 }
+import ./rules/outline { Point }
 import ./bench
 import ./paint/scene
 import ./rules/camera { Camera }
@@ -10,6 +11,35 @@ var size = vec2(800.0, 600.0)
 
 live tying_camera = Camera.for_tying(silhouette_of(bench.plan.animal).points, @size)
 
+live tying = scene.Tying { plan: bench.draft, grip: bench.grip, cursor: bench.cursor }
+
+// The pointer that's pressed. Any other finger is ignored until it lifts.
+var pressed_id: Int? = none
+
+fn place_of(event: PointerEvent) -> Point { @tying_camera.to_picture(vec2(event.x, event.y)) }
+
+fn press(event: PointerEvent) {
+  if event.button != 0 or @pressed_id is not none { return }
+  @pressed_id = event.id
+  bench.press(place_of(event))
+}
+
+fn move(event: PointerEvent) {
+  if (@pressed_id else event.id) == event.id { bench.point_at(place_of(event)) }
+}
+
+fn release(event: PointerEvent) {
+  if @pressed_id != event.id { return }
+  @pressed_id = none
+  bench.release(place_of(event))
+}
+
+fn interrupt(event: PointerEvent) {
+  if @pressed_id != event.id { return }
+  @pressed_id = none
+  bench.let_go()
+}
+
 fn measure(canvas: HTMLCanvasElement) {
   box = canvas.get_bounding_client_rect()
   @size = vec2(max(box.width, 1.0), max(box.height, 1.0))
@@ -17,18 +47,23 @@ fn measure(canvas: HTMLCanvasElement) {
 
 pub view Stage() {
   task repaint {
-    restart on @tying_camera, bench.plan
+    restart on @tying_camera, @tying
 
     await next_draw()
     canvas = document.element("canvas#stage")
     pen = scene.prepare(canvas, @tying_camera, min(window.device_pixel_ratio, 2.0)) else return
-    scene.paint_tying(pen, @tying_camera, bench.plan.animal)
+    scene.paint_tying(pen, @tying_camera, @tying)
   }
 
   <canvas
     id="stage"
     role="img"
     aria-label="A loop of sugar over the {bench.plan.animal.name}'s silhouette"
+    on.pointerdown={press(event)}
+    on.pointermove={move(event)}
+    on.pointerup={release(event)}
+    on.pointercancel={interrupt(event)}
+    on.pointerleave={bench.hide_cursor()}
     on.mount={ResizeObserver(_ => measure(element)).observe(element)}
   ></canvas>
 }

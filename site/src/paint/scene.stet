@@ -5,6 +5,10 @@ import ../rules/camera { Camera }
 import ../rules/limp
 import ../rules/silhouette { silhouette_of }
 import ./brush { Pen, dot, fill, stroke, trace_loop }
+import ../rules/grip { Grip }
+import ../rules/plan { Plan }
+import ../rules/ring { Bead }
+import ./marks
 import ./night
 import ./sugar
 
@@ -19,11 +23,22 @@ pub fn prepare(canvas: HTMLCanvasElement, camera: Camera, density: F64) -> Pen? 
   pen
 }
 
-pub fn paint_tying(pen: Pen, camera: Camera, animal: Animal) {
+// What there is to see before the breath. `plan` includes the mark that's being drawn.
+pub data Tying { plan: Plan, grip: Grip?, cursor: Bead? }
+
+pub fn paint_tying(pen: Pen, camera: Camera, tying: Tying) {
   night.paint(pen, camera.size, 0.0)
   look_through(pen, camera)
-  paint_silhouette(pen, animal)
+  paint_silhouette(pen, tying.plan.animal)
   sugar.paint_limp(pen, limp.points)
+  marks.paint_limp(pen, tying.plan.marks)
+
+  // A tie that's still too short isn't in the plan yet.
+  if tying.grip is some(grip) and grip.mark() is none {
+    marks.paint_thread(pen, [limp.points[grip.from], limp.points[grip.to]])
+  }
+
+  if tying.cursor is some(bead) { marks.paint_cursor(pen, limp.points[bead]) }
 }
 
 // From here on, the pen works in the picture's units.

@@ -33,6 +33,8 @@ pub fn Stretch.between(a: Bead, b: Bead) -> Stretch {
 
 pub fn Stretch.end(self) -> Bead { bead_after(@start, @span) }
 
+pub fn Stretch.ends(self) -> List<Bead> { [@start, @end()] }
+
 pub fn Stretch.middle(self) -> Bead { bead_after(@start, @span / 2) }
 
 // Its beads in order, with both ends.

@@ -1,0 +1,68 @@
+// The threads and the frost.
+import browser
+import ../rules/lie { along_thread, outward, tag_of, tag_radius }
+import ../rules/limp
+import ../rules/outline { Point }
+import ../rules/plan { Mark, Pull }
+import ../rules/ring { Stretch }
+import ./brush { Pen, dot, fill, stroke, trace_line }
+
+const red = "#d92b2b"
+const dark_red = "#6e0f14"
+const ice = "#bfe9ff"
+
+pub fn paint_limp(pen: Pen, marks: [Mark]) {
+  for mark in marks {
+    if mark.is_chill() {
+      paint_frost(pen, mark.stretch.beads().map(bead => limp.points[bead]))
+    }
+  }
+
+  for mark in marks {
+    if mark.kind is :tie(pull) { paint_limp_thread(pen, mark.stretch, pull) }
+  }
+
+  for index, mark in marks { paint_tag(pen, mark, index + 1) }
+}
+
+fn paint_limp_thread(pen: Pen, stretch: Stretch, pull: Pull) {
+  paint_thread(pen, List.filled_by(17, step => along_thread(stretch, pull, F64(step) / 16.0)))
+}
+
+pub fn paint_thread(pen: Pen, line: [Point]) {
+  trace_line(pen, line)
+  stroke(pen, dark_red, 4.4)
+  stroke(pen, red, 3.0)
+  paint_knot(pen, line[0])
+  paint_knot(pen, line[line.size - 1])
+}
+
+pub fn paint_knot(pen: Pen, at: Point) {
+  dot(pen, at, 5.4, dark_red)
+  dot(pen, at, 4.4, red)
+}
+
+pub fn paint_frost(pen: Pen, line: [Point]) {
+  trace_line(pen, line)
+  stroke(pen, "rgb(150 215 255 / 0.28)", 22.0)
+  stroke(pen, "#5fa9dc", 14.0)
+  stroke(pen, ice, 11.0)
+  for point in line { dot(pen, point, 1.4, "#f0faff") }
+}
+
+fn paint_tag(pen: Pen, mark: Mark, number: Int) {
+  at = tag_of(mark)
+  (face, ink) = if mark.is_tie() { (red, "white") } else { (ice, "#12304a") }
+  dot(pen, at, tag_radius + 1.0, if mark.is_tie() { dark_red } else { "#5fa9dc" })
+  dot(pen, at, tag_radius, face)
+  pen.font = "bold 12px system-ui, sans-serif"
+  pen.text_align = :center
+  pen.fill_style = ink
+  pen.fill_text("{number}", at.x, at.y + 4.2)
+}
+
+// A ring round the bead that the next press would take.
+pub fn paint_cursor(pen: Pen, at: Point) {
+  dot(pen, at, 9.0, "transparent")
+  stroke(pen, "white", 2.0)
+}

@@ -1,0 +1,99 @@
+import test_tabs { BrowserTab, open_blank_tab, wait }
+import ./helpers {
+  caption, drag, drag_beads, ice, open_stall, paint_at, pixel_of, point_to, stage, supplies,
+}
+import ./rules/limp
+
+with test_tabs
+
+test "a drag between two beads ties them, and the knots are painted there" {
+  tab = open_stall()
+  drag_beads(tab, 36, 47)
+  expect supplies(tab) == ["6 of 7 left", "3 of 3 left"]
+  expect [33, 36, 41, 47, 50].map(bead => paint_at(tab, limp.points[bead]))
+    == [:amber, :thread, :amber, :thread, :amber]
+}
+
+test "two taps tie a thread too, and a second tap in the same place calls it off" {
+  tab = open_stall()
+  drag_beads(tab, 36, 36)
+  expect caption(tab) == "Now pick where the other end goes."
+  drag_beads(tab, 36, 36)
+  expect paint_at(tab, limp.points[36]) == :amber
+  drag_beads(tab, 10, 10)
+  drag_beads(tab, 22, 22)
+  expect supplies(tab)[0] == "6 of 7 left" and paint_at(tab, limp.points[10]) == :thread
+}
+
+test "a stray tap on the sky does nothing, with either tool" {
+  tab = open_stall()
+  sky = vec2(60.0, -200.0)
+  drag(tab, sky, sky)
+  expect caption(tab) == "Drag between two points on the loop, where a leg should come out."
+  tab.click(ice)
+  drag(tab, sky, sky)
+  expect supplies(tab) == ["7 of 7 left", "3 of 3 left"]
+}
+
+test "a thread that's too short, or tied twice, is refused with a reason" {
+  tab = open_stall()
+  drag_beads(tab, 36, 39)
+  expect caption(tab) == "Those knots are too close together. Tie across a little more sugar."
+  drag_beads(tab, 36, 47)
+  drag_beads(tab, 47, 36)
+  expect caption(tab) == "You've already done that very stretch."
+  expect supplies(tab)[0] == "6 of 7 left"
+}
+
+test "a swan has no fifth thread" {
+  tab = open_stall()
+  tab.click("Swan")
+  for start in [0, 20, 40, 60, 80] { drag_beads(tab, start, start + 10, animal: :swan) }
+  expect supplies(tab)[0] == "0 of 4 left"
+  expect caption(tab) == "All 4 threads are tied. Move one, or cut one."
+  expect paint_at(tab, limp.points[80], animal: :swan) == :amber
+}
+
+test "the ice cools only a short stretch, however far it's dragged" {
+  tab = open_stall()
+  tab.click(ice)
+  drag_beads(tab, 80, 110)
+  expect supplies(tab) == ["7 of 7 left", "2 of 3 left"]
+  expect [77, 80, 90, 93].map(bead => paint_at(tab, limp.points[bead]))
+    == [:amber, :frost, :frost, :amber]
+}
+
+fn open_on_phone() -> BrowserTab {
+  tab = open_blank_tab()
+  tab.add_touch_screen()
+  tab.resize(390, 800)
+  tab.visit("/")
+  wait(100ms)
+  tab
+}
+
+fn touch(tab: BrowserTab, from: Int, to: Int, finger: Int = 1) {
+  (start, end) = (pixel_of(tab, limp.points[from]), pixel_of(tab, limp.points[to]))
+  tab.finger_down(stage, start.x, start.y, finger: finger)
+  tab.finger_move(stage, end.x, end.y, finger: finger)
+}
+
+test "a touch that's interrupted ties nothing, and the next one works" {
+  tab = open_on_phone()
+  touch(tab, 36, 47)
+  tab.cancel_touch()
+  expect supplies(tab)[0] == "7 of 7 left" and paint_at(tab, limp.points[36]) == :amber
+  touch(tab, 36, 47)
+  tab.finger_up()
+  expect supplies(tab)[0] == "6 of 7 left"
+}
+
+test "a second finger doesn't take over the thread" {
+  tab = open_on_phone()
+  touch(tab, 36, 47)
+  touch(tab, 80, 100, finger: 2)
+  tab.finger_up(finger: 2)
+  tab.finger_up()
+  expect [36, 47, 80, 100].map(bead => paint_at(tab, limp.points[bead]))
+    == [:thread, :thread, :amber, :amber]
+}

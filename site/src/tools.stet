@@ -1,0 +1,32 @@
+// The panel that's shown while the player is tying.
+import icons { Icon }
+import ./bench { Tool }
+import ./rules/plan { chills_allowed }
+
+pub view Tools() {
+  <div class="tools" role="group" aria-label="Tool">
+    <ToolButton
+      tool={:thread}
+      label="Tie"
+      left={bench.plan.ties_left()}
+      allowed={bench.plan.animal.ties_allowed}
+    >
+      <Icon name={icons.spool}/>
+    </ToolButton>
+    <ToolButton tool={:ice} label="Cool" left={bench.plan.chills_left()} allowed={chills_allowed}>
+      <Icon name={icons.snowflake}/>
+    </ToolButton>
+  </div>
+}
+
+view ToolButton(tool: Tool, label: Str, left: Int, allowed: Int, children: view()) {
+  <button
+    class="plain {tool.name}"
+    aria-pressed={bench.tool == tool}
+    on.click={bench.pick_up(tool)}
+  >
+    children()
+    <strong>{label}</strong>
+    <small>"{left} of {allowed} left"</small>
+  </button>
+}
