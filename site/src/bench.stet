@@ -1,8 +1,9 @@
 // What's on the workbench: the plan that the player is making, and the gesture that's under way.
+import extra/undo
 import ./rules/animal { Animal }
 import ./rules/grip { Grip, bead_for, is_near_loop }
 import ./rules/outline { Point }
-import ./rules/plan { Kind, Plan, Refusal, chills_allowed }
+import ./rules/plan { Kind, Plan, Pull, Refusal, chills_allowed }
 import ./rules/ring { Bead }
 
 pub table Tool | kind: Kind {
@@ -11,6 +12,7 @@ pub table Tool | kind: Kind {
 }
 
 pub var plan = Plan(:horse)
+pub var history = undo.History<Plan>.new()
 pub var tool = Tool.thread
 pub var grip: Grip? = none
 
@@ -33,7 +35,40 @@ fn with_grip(take changed: Plan, held: Grip?) -> Plan {
 
 pub fn choose(animal: Animal) {
   let_go()
+  if animal == @plan.animal { return }
   @plan = Plan(animal)
+  @history.clear()
+}
+
+// Every change to the plan comes through here, so each is one step to undo.
+pub fn adopt(changed: Plan) {
+  let_go()
+  if changed == @plan { return }
+  @history.record(replace(edit @plan, changed))
+}
+
+pub fn take_back() {
+  let_go()
+  @history.undo(edit @plan)
+}
+
+pub fn redo() {
+  let_go()
+  @history.redo(edit @plan)
+}
+
+pub fn start_over() { adopt(Plan(@plan.animal)) }
+
+pub fn remove(index: Size) {
+  var changed = copy @plan
+  changed.remove(index)
+  adopt(changed)
+}
+
+pub fn set_pull(index: Size, pull: Pull) {
+  var changed = copy @plan
+  changed.set_pull(index, pull)
+  adopt(changed)
 }
 
 pub fn pick_up(chosen: Tool) {
@@ -96,7 +131,9 @@ fn finish() {
     return
   }
 
-  _ = @plan.add(mark) catch refusal { complain(refusal) }
+  var changed = copy @plan
+  changed.add(mark) catch refusal { return complain(refusal) }
+  adopt(changed)
 }
 
 fn complain(refusal: Refusal) {

@@ -63,3 +63,5 @@ pub fn supplies(tab: BrowserTab) -> List<Text> { tab.texts(css(".tools small")) 
 pub fn caption(tab: BrowserTab) -> Text { tab.texts(css(".caption"))[0] }
 
 pub const ice = css(".tools .ice")
+
+pub fn listed(tab: BrowserTab) -> List<Text> { tab.texts(css(".marks .name")) }

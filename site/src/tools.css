@@ -35,3 +35,8 @@
   background: color-mix(in srgb, var(--tint) 14%, transparent);
   box-shadow: inset 0 0 0 2px var(--tint);
 }
+
+.edits {
+  display: flex;
+  justify-content: space-between;
+}

@@ -1,6 +1,7 @@
 // The panel that's shown while the player is tying.
 import icons { Icon }
 import ./bench { Tool }
+import ./mark_list { MarkList }
 import ./rules/plan { chills_allowed }
 
 pub view Tools() {
@@ -16,6 +17,26 @@ pub view Tools() {
     <ToolButton tool={:ice} label="Cool" left={bench.plan.chills_left()} allowed={chills_allowed}>
       <Icon name={icons.snowflake}/>
     </ToolButton>
+  </div>
+  <MarkList/>
+  <div class="edits">
+    <button
+      class="ghost small"
+      disabled={not bench.history.can_undo()}
+      on.click={bench.take_back()}
+    >
+      <Icon name={icons.undo_2}/>"Undo"
+    </button>
+    <button class="ghost small" disabled={not bench.history.can_redo()} on.click={bench.redo()}>
+      <Icon name={icons.redo_2}/>"Redo"
+    </button>
+    <button
+      class="ghost small"
+      disabled={bench.plan.marks.is_empty()}
+      on.click={bench.start_over()}
+    >
+      <Icon name={icons.eraser}/>"Start over"
+    </button>
   </div>
 }
 

@@ -2,7 +2,7 @@
 import ./limp
 import ./outline { Point }
 import ./plan { Mark, Pull }
-import ./ring { Stretch }
+import ./ring { Stretch, bead_count }
 
 pub const tag_radius = 9.5
 
@@ -30,4 +30,16 @@ pub fn tag_of(mark: Mark) -> Point {
     :tie(pull) => along_thread(mark.stretch, pull, if mark.is_limb() { 0.5 } else { 0.3 })
     :chill => limp.points[mark.stretch.middle()] + outward(mark.stretch) * 24.0
   }
+}
+
+// Where a mark is, as an hour on a clock's face. Bead 0 is at 3 o'clock, and a waist goes by its
+// first knot.
+pub fn hour_of(mark: Mark) -> Int {
+  bead = if mark.is_tie() and not mark.is_limb() {
+    mark.stretch.start
+  } else {
+    mark.stretch.middle()
+  }
+
+  ((bead * 12 + bead_count / 2) / bead_count + 2) % 12 + 1
 }

@@ -1,0 +1,60 @@
+// The list of ties and cooled stretches, numbered as their tags are.
+import icons { Icon }
+import ./bench
+import ./rules/lie { hour_of }
+import ./rules/plan { Mark, Pull }
+
+pub view MarkList() {
+  <div class="marks" tabindex="-1">
+    if bench.plan.marks.is_empty() { <Primer/> }
+    <ol aria-label="Threads and cooled stretches">
+      for index, mark in bench.plan.marks key index { <Row index={index} mark={mark}/> }
+    </ol>
+  </div>
+}
+
+view Primer() {
+  <dl>
+    <dt>"Tie near the edge"</dt>
+    <dd>"The sugar behind the thread blows out into a leg, a neck or a tail."</dd>
+    <dt>"Tie across the middle"</dt>
+    <dd>"The thread holds the body in, and makes a waist."</dd>
+    <dt>"Cool a short stretch"</dt>
+    <dd>"Cold sugar can't swell, so a limb curls toward it."</dd>
+    <dt>"Then blow"</dt>
+    <dd>"The more of the silhouette you match, the better. Try as often as you like."</dd>
+  </dl>
+}
+
+fn title_of(mark: Mark) -> Str {
+  if mark.is_chill() { "Cooled" } else if mark.is_limb() { "Limb" } else { "Waist" }
+}
+
+view Row(index: Size, mark: Mark) {
+  live number = index + 1
+
+  <li>
+    <span class="tag" class.cold={mark.is_chill()}>"{@number}"</span>
+    <span class="name">{title_of(mark)} <small>" {hour_of(mark)} o'clock"</small></span>
+    if mark.kind is :tie(chosen) {
+      <div class="segmented" role="group" aria-label="Pull of thread {@number}">
+        for pull in Pull.all {
+          <button
+            class="small"
+            aria-pressed={pull == chosen}
+            on.click={bench.set_pull(index, pull)}
+          >
+            {pull.title}
+          </button>
+        }
+      </div>
+    }
+    <button
+      class="ghost icon small remove"
+      aria-label={if mark.is_tie() { "Cut thread {@number}" } else { "Warm stretch {@number}" }}
+      on.click={bench.remove(index)}
+    >
+      <Icon name={if mark.is_tie() { icons.scissors } else { icons.flame }}/>
+    </button>
+  </li>
+}

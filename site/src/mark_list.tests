@@ -1,0 +1,40 @@
+import test_tabs { css }
+import ./helpers { drag_beads, ice, listed, open_stall, paint_at, supplies }
+import ./rules/limp
+
+with test_tabs
+
+test "each mark is listed with what it makes and where it is" {
+  tab = open_stall()
+  expect tab.is_visible("Tie near the edge") and listed(tab) == []
+  drag_beads(tab, 25, 35)
+  drag_beads(tab, 90, 20)
+  tab.click(ice)
+  drag_beads(tab, 60, 60)
+  expect listed(tab) == ["Limb 6 o'clock", "Waist 12 o'clock", "Cooled 9 o'clock"]
+  expect not tab.is_visible("Tie near the edge")
+}
+
+test "a thread's pull can be changed, and cutting another leaves it as it was" {
+  tab = open_stall()
+  for start in [5, 25, 45] { drag_beads(tab, start, start + 10) }
+  tab.click(css("[aria-label='Pull of thread 3'] button", text: "Tight"))
+  tab.click("Cut thread 2")
+  expect listed(tab) == ["Limb 4 o'clock", "Limb 8 o'clock"]
+  expect tab.texts(css(".segmented [aria-pressed=true]")) == ["Snug", "Tight"]
+  expect supplies(tab)[0] == "5 of 7 left" and paint_at(tab, limp.points[25]) == :amber
+}
+
+test "starting over can be undone and redone, but undo doesn't reach another animal" {
+  tab = open_stall()
+  expect tab.is_disabled("Undo") and tab.is_disabled("Start over")
+  drag_beads(tab, 25, 35)
+  tab.click("Start over")
+  expect listed(tab) == []
+  tab.click("Undo")
+  expect listed(tab) == ["Limb 6 o'clock"]
+  tab.click("Redo")
+  expect listed(tab) == []
+  tab.click("Swan")
+  expect tab.is_disabled("Undo")
+}
