@@ -1,6 +1,6 @@
 // Tie a Sugar Horse: draw threads across a loop of warm sugar, and blow it into an animal.
 import ./caption { Caption }
-import ./tools { Tools }
+import ./panel { Panel }
 import ./shelf { Shelf }
 import ./stage { Stage }
 
@@ -15,7 +15,7 @@ view Page() {
     </header>
     <main>
       <div class="stage"><Stage/><Caption/></div>
-      <aside class="panel"><Tools/></aside>
+      <Panel/>
     </main>
   </div>
 }

@@ -1,7 +1,10 @@
 // The line under the loop, which says what to do next or what went wrong.
 import ./bench
+import ./breath
 
-live advice = if bench.grip?.is_waiting else false {
+live advice = if breath.show is some(show) {
+  show.piece.map(piece => "It's {piece.likeness()}% alike.") else "Blowing."
+} else if bench.grip?.is_waiting else false {
   "Now pick where the other end goes."
 } else if bench.tool == :ice {
   "Drag along the loop to cool it. A limb bends toward its cold side."
@@ -12,7 +15,12 @@ live advice = if bench.grip?.is_waiting else false {
 }
 
 pub view Caption() {
-  <p class="caption" class.complaint={bench.complaint is not none} role="status">
+  // The verdict is shown in the panel, so here it's only for screen readers.
+  <p
+    class={if breath.show is none { "caption" } else { "sr-only" }}
+    class.complaint={bench.complaint is not none}
+    role="status"
+  >
     {bench.complaint else @advice}
   </p>
 }

@@ -65,3 +65,11 @@ pub fn caption(tab: BrowserTab) -> Text { tab.texts(css(".caption"))[0] }
 pub const ice = css(".tools .ice")
 
 pub fn listed(tab: BrowserTab) -> List<Text> { tab.texts(css(".marks .name")) }
+
+// Blows the plan, and waits until the piece is still on its stick.
+pub fn blow(tab: BrowserTab, button: Str = "Blow") {
+  tab.click(button)
+  wait(10s)
+}
+
+pub fn likeness(tab: BrowserTab) -> List<Text> { tab.texts(css(".likeness strong")) }

@@ -3,7 +3,10 @@ import browser
 import vectors { vec2 }
 import ./rules/outline { Point }
 import ./bench
-import ./paint/scene
+import ./breath
+import ./paint/brush
+import ./paint/finale
+import ./paint/tying { Tying }
 import ./rules/camera { Camera }
 import ./rules/silhouette { silhouette_of }
 
@@ -11,7 +14,13 @@ var size = vec2(800.0, 600.0)
 
 live tying_camera = Camera.for_tying(silhouette_of(bench.plan.animal).points, @size)
 
-live tying = scene.Tying { plan: bench.draft, grip: bench.grip, cursor: bench.cursor }
+live workpiece = Tying { plan: bench.draft, grip: bench.grip, cursor: bench.cursor }
+
+live description = if breath.show?.piece is some(piece) {
+  "A sugar {piece.plan.animal.name} on a stick, {piece.likeness()}% alike"
+} else {
+  "A loop of sugar over the {bench.plan.animal.name}'s silhouette"
+}
 
 // The pointer that's pressed. Any other finger is ignored until it lifts.
 var pressed_id: Int? = none
@@ -19,12 +28,13 @@ var pressed_id: Int? = none
 fn place_of(event: PointerEvent) -> Point { @tying_camera.to_picture(vec2(event.x, event.y)) }
 
 fn press(event: PointerEvent) {
-  if event.button != 0 or @pressed_id is not none { return }
+  if event.button != 0 or @pressed_id is not none or breath.show is not none { return }
   @pressed_id = event.id
   bench.press(place_of(event))
 }
 
 fn move(event: PointerEvent) {
+  if breath.show is not none { return }
   if (@pressed_id else event.id) == event.id { bench.point_at(place_of(event)) }
 }
 
@@ -47,18 +57,21 @@ fn measure(canvas: HTMLCanvasElement) {
 
 pub view Stage() {
   task repaint {
-    restart on @tying_camera, @tying
+    restart on @tying_camera, @workpiece, breath.show?.seconds
 
     await next_draw()
     canvas = document.element("canvas#stage")
-    pen = scene.prepare(canvas, @tying_camera, min(window.device_pixel_ratio, 2.0)) else return
-    scene.paint_tying(pen, @tying_camera, @tying)
+    pen = brush.prepare(canvas, @size, min(window.device_pixel_ratio, 2.0)) else return
+    match breath.show {
+      some(show) => finale.paint(pen, @tying_camera, show)
+      none => tying.paint(pen, @tying_camera, @workpiece)
+    }
   }
 
   <canvas
     id="stage"
     role="img"
-    aria-label="A loop of sugar over the {bench.plan.animal.name}'s silhouette"
+    aria-label={@description}
     on.pointerdown={press(event)}
     on.pointermove={move(event)}
     on.pointerup={release(event)}

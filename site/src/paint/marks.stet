@@ -1,5 +1,6 @@
 // The threads and the frost.
 import browser
+import ../rules/bubble { Bubble }
 import ../rules/lie { along_thread, outward, tag_of, tag_radius }
 import ../rules/limp
 import ../rules/outline { Point }
@@ -27,6 +28,25 @@ pub fn paint_limp(pen: Pen, marks: [Mark]) {
 
 fn paint_limp_thread(pen: Pen, stretch: Stretch, pull: Pull) {
   paint_thread(pen, List.filled_by(17, step => along_thread(stretch, pull, F64(step) / 16.0)))
+}
+
+pub fn paint_swelling(pen: Pen, bubble: Bubble, points: [Point]) {
+  for chill in bubble.anatomy.chills { paint_frost(pen, chill.beads().map(bead => points[bead])) }
+  for tie in bubble.anatomy.ties {
+    thread = tie.at(bubble.tightness())
+    paint_thread(pen, hanging(points[thread.from], points[thread.to], thread.length))
+  }
+}
+
+// A thread is straight when it's taut, and otherwise it sags by about what it has to spare.
+fn hanging(from: Point, to: Point, length: F64) -> List<Point> {
+  gap = (to - from).length()
+  sag = (to - from).perpendicular().normalize_or_zero()
+    * (0.375 * gap * max(length - gap, 0.0)).sqrt()
+  List.filled_by(17, step => {
+    share = F64(step) / 16.0
+    from.mix(to, share) + sag * (4.0 * share * (1.0 - share))
+  })
 }
 
 pub fn paint_thread(pen: Pen, line: [Point]) {

@@ -1,12 +1,15 @@
-// The night market behind the stall. It's painted in the canvas's own pixels.
+// What's behind the sugar: the night market, and the silhouette.
 import browser
 import math { tau }
 import random
 import vectors { vec2 }
 import ../rules/outline { Point }
-import ./brush { Pen, dot, fill, glow, stroke, trace_line }
+import ./brush { Pen, dot, fill, glow, stroke, trace_line, trace_loop }
+import ../rules/animal { Animal }
+import ../rules/silhouette { silhouette_of }
 
-// The lamps are low while the player works, and `brightness` brings them up, from 0 to 1.
+// The market is painted in the canvas's own pixels. Its lamps are low while the player works, and
+// `brightness` brings them up, from 0 to 1.
 pub fn paint(pen: Pen, size: Point, brightness: F64) {
   sky = pen.create_linear_gradient(0, 0, 0, size.y)
   sky.add_color_stop(0, "#14132e")
@@ -54,4 +57,13 @@ fn paint_lantern(pen: Pen, hook: Point, radius: F64, brightness: F64) {
     pen.ellipse(middle.x, middle.y, radius * width, radius * 0.85, 0, 0, tau)
     fill(pen, "hsl({lightness - 38.0} 76% {lightness * (0.4 + 0.6 * brightness)}%)")
   }
+}
+
+// This is in the picture's units.
+pub fn paint_silhouette(pen: Pen, animal: Animal) {
+  shape = silhouette_of(animal)
+  trace_loop(pen, shape.points)
+  fill(pen, "#45406f")
+  stroke(pen, "#6f69a6", 1.5)
+  dot(pen, shape.eye, 6.0, "#1d1838")
 }

@@ -1,8 +1,9 @@
 // Makes an outline look like a bubble of amber sugar.
 import browser
+import random
 import vectors { vec2 }
-import ../rules/outline { Point, next_index, rounded }
-import ./brush { Pen, add_loop, fill, stroke, trace_loop }
+import ../rules/outline { Point, inward_at, rounded }
+import ./brush { Pen, add_loop, cast_halo, dot, fill, stroke, trace_loop }
 
 // The way to the lamp, which is above and to the left.
 const lamp = vec2(-0.55, -0.835)
@@ -24,25 +25,23 @@ pub fn paint_limp(pen: Pen, points: [Point]) {
 pub fn paint_blown(pen: Pen, points: [Point]) {
   pen.save()
   trace_loop(pen, points)
-  amber = pen.create_radial_gradient(20, 30, 10, 0, 0, 340)
-  amber.add_color_stop(0, "rgb(255 214 102 / 0.93)")
-  amber.add_color_stop(0.5, "rgb(250 170 44 / 0.93)")
-  amber.add_color_stop(1, "rgb(245 150 28 / 0.95)")
+  amber = pen.create_radial_gradient(25, 30, 10, 0, 0, 340)
+  amber.add_color_stop(0, "rgb(255 220 110 / 0.92)")
+  amber.add_color_stop(0.5, "rgb(252 174 44 / 0.92)")
+  amber.add_color_stop(1, "rgb(250 164 34 / 0.95)")
   fill_glowing(pen, amber)
-
-  // Near the edge, one looks through more sugar, so it's darker there.
   pen.clip()
-  for layer in 1..=16 {
-    stroke(pen, "rgb(160 52 0 / 0.055)", 2.0 + F64(layer * layer) * 0.28)
-  }
+  darken_edge(pen, points, "rgb(186 68 0)", 52.0)
+  darken_edge(pen, points, "rgb(124 34 0)", 15.0)
+  paint_specks(pen)
 
   smooth = rounded(points)
-  for width in [16.0, 10.0, 5.0] {
-    paint_sheen(pen, smooth, -lamp, 9.0, width, "rgb(255 226 120 / 0.24)")
+  for width in [18.0, 13.0, 8.0, 4.0] {
+    paint_sheen(pen, smooth, -lamp, 9.0, width, "rgb(255 222 110 / 0.2)")
   }
 
-  paint_sheen(pen, smooth, lamp, 15.0, 20.0, "rgb(255 246 214 / 0.16)")
-  paint_sheen(pen, smooth, lamp, 11.0, 7.0, "rgb(255 253 244 / 0.85)")
+  paint_sheen(pen, smooth, lamp, 15.0, 22.0, "rgb(255 240 200 / 0.14)")
+  paint_sheen(pen, smooth, lamp, 10.0, 6.5, "rgb(255 253 244 / 0.9)")
   pen.restore()
   trace_loop(pen, points)
   stroke(pen, "rgb(255 190 90 / 0.55)", 1.2)
@@ -50,30 +49,55 @@ pub fn paint_blown(pen: Pen, points: [Point]) {
 
 fn fill_glowing(pen: Pen, color: CanvasGradient) {
   pen.save()
-  pen.shadow_color = "rgb(255 140 30 / 0.55)"
-  pen.shadow_blur = 48
+  cast_halo(pen, "rgb(255 140 30 / 0.55)", 40.0)
   pen.fill_style = color
   pen.fill()
   pen.restore()
 }
 
+// Near the edge, one looks through more sugar, so it's darker there. This fills everything outside
+// the outline, which the clip hides, and so leaves only the halo that falls inside.
+fn darken_edge(pen: Pen, points: [Point], color: Str, reach: F64) {
+  pen.save()
+  trace_loop(pen, points)
+  pen.rect(-1000, -1000, 2000, 2000)
+  cast_halo(pen, color, reach)
+  pen.fill_style = "#7a2400"
+  pen.fill(:evenodd)
+  pen.restore()
+}
+
+// Tiny bubbles that were caught in the syrup.
+fn paint_specks(pen: Pen) {
+  var chance = random.new(3)
+  for _ in 0..60 {
+    at = (vec2(chance.float(), chance.float()) - 0.5) * 560.0
+    dot(pen, at, 1.0 + 2.4 * chance.float().powi(3), "rgb(255 244 200 / 0.22)")
+    stroke(pen, "rgb(255 248 220 / 0.35)", 0.6)
+  }
+}
+
 // A streak of light, `depth` inside the edge. It's widest where the skin faces the light, and
 // narrows to nothing where the skin turns away.
 fn paint_sheen(pen: Pen, points: [Point], light: Point, depth: F64, width: F64, color: Str) {
+  spine = relaxed(List.filled_by(points.size, i => points[i] + inward_at(points, i) * depth))
   var outer = List<Point>(), inner = List<Point>()
-  for index, point in points {
+  for index, point in spine {
     inward = inward_at(points, index)
     half = width / 2.0 * max((-inward.dot(light) - 0.4) / 0.6, 0.0)
-    outer.push(point + inward * (depth - half))
-    inner.push(point + inward * (depth + half))
+    outer.push(point - inward * half)
+    inner.push(point + inward * half)
   }
 
-  trace_loop(pen, outer)
-  add_loop(pen, inner.reversed())
+  trace_loop(pen, relaxed(outer))
+  add_loop(pen, relaxed(inner).reversed())
   fill(pen, color)
 }
 
-fn inward_at(points: [Point], index: Size) -> Point {
-  before = points[(index + points.size - 1) % points.size]
-  (points[next_index(index, points.size)] - before).perpendicular().normalize_or_zero()
+// Evens out the kinks that a streak would have in a limb's tip.
+fn relaxed(points: [Point]) -> List<Point> {
+  List.filled_by(points.size, index => {
+    neighbors = points[(index + points.size - 1) % points.size] + points[(index + 1) % points.size]
+    (points[index] + neighbors) / 3.0
+  })
 }

@@ -1,5 +1,5 @@
 // Judges a piece by how much of it overlaps the silhouette, once their centers are at one place.
-import ./outline { Corner, Point, centered, grid_point, next_index }
+import ./outline { Corner, centered, crossings, grid_point }
 
 // Area is counted in square cells of this size. A horse covers about 12,000 of them.
 const cell_size = 3.0
@@ -18,6 +18,15 @@ pub fn Overlap.likeness(self) -> Percent {
 
   if @shared == 0 { return 0 }
   100 * @shared / (@shared + @spilled + @unfilled)
+}
+
+// The three areas in whole percents, which add up to 100.
+pub fn Overlap.shares(self) -> Overlap {
+  claim result.shared == @likeness() and result.shared + result.spilled + result.unfilled == 100
+
+  missed = 100 - @likeness()
+  spilled = missed * @spilled / max(@spilled + @unfilled, 1)
+  Overlap { shared: @likeness(), spilled, unfilled: missed - spilled }
 }
 
 pub fn overlap(sugar: [Corner], silhouette: [Corner]) -> Overlap {
@@ -77,14 +86,3 @@ fn cells_covered(shape: [(Int, Int)]) -> List<Cell> {
 
 // The first row or column whose middle is at or after this place.
 fn first_cell_from(place: F64) -> Int { (place - 0.5).ceil().to_int_clamped() }
-
-// Where a level line goes into the outline and out again, from left to right.
-fn crossings(points: [Point], y: F64) -> List<F64> {
-  var places = List<F64>()
-  for index, from in points {
-    to = points[next_index(index, points.size)]
-    if (from.y <= y) != (to.y <= y) { places.push(from.mix(to, (y - from.y) / (to.y - from.y)).x) }
-  }
-
-  places.sorted()
-}

@@ -19,6 +19,7 @@ test "two bars that cross share only their middle" {
   found = overlap(box(500, 0, 40, 10), box(0, -70, 10, 20))
   expect found == Overlap { shared: 100, spilled: 300, unfilled: 100 }
   expect found.likeness() == 20
+  expect found.shares() == Overlap { shared: 20, spilled: 60, unfilled: 20 }
 }
 
 test "covering the silhouette with a huge ball, or hiding inside it, scores badly" {

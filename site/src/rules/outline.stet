@@ -65,6 +65,34 @@ pub fn rounded(points: [Point]) -> List<Point> {
   cut
 }
 
+// Where a level line goes into the outline and out again, from left to right.
+pub fn crossings(points: [Point], y: F64) -> List<F64> {
+  var places = List<F64>()
+  for index, from in points {
+    to = points[next_index(index, points.size)]
+    if (from.y <= y) != (to.y <= y) { places.push(from.mix(to, (y - from.y) / (to.y - from.y)).x) }
+  }
+
+  places.sorted()
+}
+
+// The way into a clockwise outline from one of its points.
+pub fn inward_at(points: [Point], index: Size) -> Point {
+  before = points[(index + points.size - 1) % points.size]
+  (points[next_index(index, points.size)] - before).perpendicular().normalize_or_zero()
+}
+
+// How far a point is inside the outline. It's negative for one that's outside.
+pub fn depth_of(point: Point, points: [Point]) -> F64 {
+  var nearest = F64.infinity()
+  for index, from in points {
+    to = points[next_index(index, points.size)]
+    nearest = min(nearest, (point - from.mix(to, share_along(from, to, point))).length())
+  }
+
+  if crossings(points, point.y).count(x => x < point.x) % 2 == 1 { nearest } else { -nearest }
+}
+
 // How far along a line its nearest place to `point` is, from 0 at one end to 1 at the other.
 pub fn share_along(from: Point, to: Point, point: Point) -> F64 {
   line = to - from

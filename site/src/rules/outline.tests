@@ -11,6 +11,7 @@ const letter_l: List<Point> = [
 expect area(letter_l) == 6.0
 expect center(letter_l) == vec2(1.5, 1.0)
 expect center(letter_l.reversed()) == vec2(1.5, 1.0)
+expect depth_of(vec2(2.0, 0.25), letter_l) == 0.25 and depth_of(vec2(3.0, 2.0), letter_l) == -1.0
 expect center([]) == vec2(0.0, 0.0)
 expect Corner.near(vec2(1.5, -2.26)).point() == vec2(1.5, -2.25)
 

@@ -1,14 +1,16 @@
 // A finished piece of blown sugar, and what it's worth.
+import vectors { vec2 }
 import ./animal { Animal }
 import ./bubble { Bubble }
 import ./likeness { Overlap, Percent, overlap }
-import ./outline { Point, centered }
+import ./outline { Point, centered, depth_of, inward_at }
 import ./plan { Plan }
 import ./silhouette { silhouette_of }
 
 // Its points are centered on (0, 0), as the silhouette's are, so drawing both shows what was
 // judged.
-pub data Piece { plan: Plan, points: List<Point>, overlap: Overlap }
+// `perch` is where the tip of the stick goes.
+pub data Piece { plan: Plan, points: List<Point>, overlap: Overlap, eye: Point, perch: Point }
 
 // One breath holds just as much air as the animal does.
 pub fn start_bubble(plan: Plan) -> Bubble { Bubble(plan, silhouette_of(plan.animal).area()) }
@@ -18,11 +20,29 @@ pub fn centered_skin(bubble: Bubble) -> List<Point> {
 }
 
 pub fn judge(plan: Plan, bubble: Bubble) -> Piece {
+  points = centered_skin(bubble)
+  silhouette = silhouette_of(plan.animal)
   Piece {
     plan,
-    points: centered_skin(bubble),
-    overlap: overlap(bubble.skin.corners, silhouette_of(plan.animal).corners()),
+    overlap: overlap(bubble.skin.corners, silhouette.corners()),
+    eye: spot_inside(points, silhouette.eye),
+    perch: spot_inside(points, vec2(0.0, 0.0)),
+    points,
   }
+}
+
+// A place that's well inside the sugar, and as near as it can be to the one that's wanted. Even a
+// piece with no head gets an eye.
+fn spot_inside(points: [Point], wanted: Point) -> Point {
+  var spots: List<Point> = [wanted]
+  for index, point in points {
+    for depth in [12.0, 26.0] { spots.push(point + inward_at(points, index) * depth) }
+  }
+
+  spots.min_by(spot => {
+    depth = depth_of(spot, points)
+    (depth < 8.0, (spot - wanted).length() + 8.0 * max(24.0 - depth, 0.0))
+  }) else wanted
 }
 
 pub fn Piece.likeness(self) -> Percent { @overlap.likeness() }

@@ -22,3 +22,9 @@ test "the cells that are counted add up to the two shapes' areas" {
 }
 
 expect [55, 56, 65, 66, 75, 76].map(likeness => stars_for(:horse, likeness)) == [0, 1, 1, 2, 2, 3]
+
+test "the eye and the stick are in the sugar, even if it has no head" {
+  animal = each(Animal.all)
+  piece = blow(each(Plan(animal), recipe.masters(animal)))
+  expect depth_of(piece.eye, piece.points) >= 8.0 and depth_of(piece.perch, piece.points) >= 8.0
+}

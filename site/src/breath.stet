@@ -1,0 +1,33 @@
+// Blowing a plan, and playing the show that follows.
+import ./rules/plan { Plan }
+import ./rules/show { Show }
+
+// This is none while the player is tying.
+pub var show: Show? = none
+
+pub action blow(plan: Plan) {
+  restart if running
+
+  @show = Show(plan)
+  if Window.matches_media("(prefers-reduced-motion: reduce)") {
+    if edit @show is some(playing) { playing.skip_to_end() }
+  }
+
+  var last_frame = await Window.next_frame()
+  while @show is some(playing) and not playing.is_over() {
+    now = await Window.next_frame()
+
+    // A hidden tab gets no frames, so a long gap counts as a short one.
+    advance(min(now - last_frame, 250.0) / 1000.0)
+    last_frame = now
+  }
+}
+
+fn advance(seconds: F64) {
+  if edit @show is some(playing) { playing.advance(seconds) }
+}
+
+pub fn put_down() {
+  blow.stop()
+  @show = none
+}

@@ -1,0 +1,70 @@
+import test_tabs { css, wait }
+import vectors { vec2 }
+import ./helpers { blow, drag_beads, likeness, listed, open_stall, paint_at, paint_of, stage }
+
+with test_tabs
+
+test "a loop with no ties blows into a ball, which wins nothing" {
+  tab = open_stall()
+  blow(tab)
+  expect likeness(tab) == ["47%"]
+  expect tab.is_visible("A handsome potato") and tab.is_visible("The next star is at 56%.")
+  expect tab.count(css(".verdict .won")) == 0
+
+  // The ball and the horse have the same area, so each misses as much as the other.
+  expect tab.texts(css(".verdict li")) == ["47% matches", "26% spills over", "27% is unfilled"]
+}
+
+test "a tie under the belly blows out a leg, and the piece ends up on a stick" {
+  tab = open_stall()
+  drag_beads(tab, 24, 36)
+  gap_between_legs = vec2(0.0, 190.0)
+  expect paint_at(tab, gap_between_legs) == :night
+  tab.click("Blow")
+  wait(3s)
+  expect paint_at(tab, gap_between_legs) == :amber
+  expect paint_at(tab, vec2(-215.0, -120.0)) == :silhouette
+
+  wait(7s)
+  box = tab.bounding_box(stage)
+  foot = List.filled_by(40, step => box.width / 2.0 - 100.0 + 5.0 * F64(step))
+  expect foot.count(x => paint_of(tab.color_at(stage, x, box.height - 4.0)) == :amber) is 1..=2
+}
+
+test "a plain try at every limb makes a fair horse" {
+  tab = open_stall()
+  for (from, to) in [(0, 11), (11, 22), (36, 47), (47, 58), (63, 86), (104, 116)] {
+    drag_beads(tab, from, to)
+  }
+
+  blow(tab)
+  expect likeness(tab) == ["62%"] and tab.count(css(".verdict .won")) == 1
+  expect tab.is_visible("A horse, if you squint") and tab.is_visible("The next star is at 66%.")
+}
+
+test "the threads can't be touched during a breath, and are all there afterward" {
+  tab = open_stall()
+  drag_beads(tab, 25, 35)
+  tab.double_click("Blow")
+  drag_beads(tab, 85, 95)
+  wait(3s)
+  expect likeness(tab).size == 1
+  tab.click("Back to my threads")
+  expect listed(tab) == ["Limb 6 o'clock"] and likeness(tab) == []
+}
+
+test "choosing another animal during a breath drops the piece" {
+  tab = open_stall()
+  tab.click("Blow")
+  wait(1s)
+  tab.click("Swan")
+  wait(5s)
+  expect likeness(tab) == [] and tab.is_visible("Tie near the edge")
+}
+
+test "someone who asks for less motion gets the finished piece at once" {
+  tab = open_stall()
+  tab.set_reduced_motion(true)
+  tab.click("Blow")
+  expect likeness(tab) == ["47%"]
+}
