@@ -94,6 +94,22 @@ main {
   background: var(--panel);
 }
 
+.swelling {
+  margin: auto;
+  color: var(--amber);
+  font-family: var(--font-heading);
+  font-size: 2rem;
+  font-style: italic;
+}
+
+button.main {
+  flex: none;
+  height: 3rem;
+  border-radius: 0.7rem;
+  font-size: 1.1rem;
+  font-weight: 600;
+}
+
 @media (max-width: 52rem) {
   .stall {
     display: flex;
@@ -121,5 +137,9 @@ main {
 
   .stage {
     height: clamp(17rem, 56svh, 110vw);
+  }
+
+  .panel button.main {
+    order: -1;
   }
 }

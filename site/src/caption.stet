@@ -1,26 +1,29 @@
 // The line under the loop, which says what to do next or what went wrong.
 import ./bench
+import ./hand
 import ./breath
 
 live advice = if breath.show is some(show) {
   show.piece.map(piece => "It's {piece.likeness()}% alike.") else "Blowing."
-} else if bench.grip?.is_waiting else false {
+} else if hand.grip?.is_waiting else false {
   "Now pick where the other end goes."
-} else if bench.tool == :ice {
+} else if hand.chosen is not none {
+  "Drag its number to slide it, or drag either end."
+} else if hand.tool == :ice {
   "Drag along the loop to cool it. A limb bends toward its cold side."
 } else if bench.plan.marks.is_empty() {
   "Drag between two points on the loop, where a leg should come out."
 } else {
-  "The more sugar a thread cuts off, the longer that limb grows."
+  "The more sugar a thread cuts off, the longer that limb grows. Drag a number to move it."
 }
 
 pub view Caption() {
   // The verdict is shown in the panel, so here it's only for screen readers.
   <p
     class={if breath.show is none { "caption" } else { "sr-only" }}
-    class.complaint={bench.complaint is not none}
+    class.complaint={hand.complaint is not none}
     role="status"
   >
-    {bench.complaint else @advice}
+    {hand.complaint else @advice}
   </p>
 }

@@ -4,7 +4,7 @@ import ./rules/animal { Animal }
 import ./rules/camera { Camera }
 import ./rules/limp
 import ./rules/ring { Bead }
-import ./rules/outline { Point }
+import ./rules/outline { Point, inward_at }
 import ./rules/silhouette { silhouette_of }
 
 pub const stage = css("#stage")
@@ -73,3 +73,10 @@ pub fn blow(tab: BrowserTab, button: Str = "Blow") {
 }
 
 pub fn likeness(tab: BrowserTab) -> List<Text> { tab.texts(css(".likeness strong")) }
+
+// The beads that have a knot painted on them. This looks just outside each, where no thread runs.
+pub fn knots(tab: BrowserTab) -> List<Int> {
+  List.filled_by(120, bead => bead).filter(bead => {
+    paint_at(tab, limp.points[bead] - inward_at(limp.points, bead) * 2.5) == :thread
+  })
+}

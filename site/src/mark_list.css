@@ -38,11 +38,26 @@ li {
   border-radius: 0.6rem;
 }
 
+li.chosen {
+  background: rgb(255 255 255 / 0.07);
+}
+
+.nudges {
+  display: flex;
+  gap: 0.3rem;
+  width: 100%;
+  padding-bottom: 0.15rem;
+}
+
+.nudges button {
+  flex: 1;
+}
+
 .tag {
   display: grid;
   place-items: center;
-  width: 1.45rem;
-  height: 1.45rem;
+  width: 1.7rem;
+  height: 1.7rem;
   border-radius: 50%;
   background: #d92b2b;
   color: white;

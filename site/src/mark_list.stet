@@ -1,6 +1,8 @@
 // The list of ties and cooled stretches, numbered as their tags are.
 import icons { Icon }
+import ./rules/ring { Stretch }
 import ./bench
+import ./hand
 import ./rules/lie { hour_of }
 import ./rules/plan { Mark, Pull }
 
@@ -32,9 +34,18 @@ fn title_of(mark: Mark) -> Str {
 
 view Row(index: Size, mark: Mark) {
   live number = index + 1
+  live is_chosen = hand.chosen == index
 
-  <li>
-    <span class="tag" class.cold={mark.is_chill()}>"{@number}"</span>
+  <li class.chosen={@is_chosen}>
+    <button
+      class="plain tag"
+      class.cold={mark.is_chill()}
+      aria-label="Adjust {@number}"
+      aria-pressed={@is_chosen}
+      on.click={hand.choose(if @is_chosen { none } else { index })}
+    >
+      "{@number}"
+    </button>
     <span class="name">{title_of(mark)} <small>" {hour_of(mark)} o'clock"</small></span>
     if mark.kind is :tie(chosen) {
       <div class="segmented" role="group" aria-label="Pull of thread {@number}">
@@ -56,5 +67,28 @@ view Row(index: Size, mark: Mark) {
     >
       <Icon name={if mark.is_tie() { icons.scissors } else { icons.flame }}/>
     </button>
+    if @is_chosen { <Nudges index={index} stretch={mark.stretch}/> }
   </li>
+}
+
+// These move a mark by one bead, which is finer than a finger can.
+view Nudges(index: Size, stretch: Stretch) {
+  <div class="nudges">
+    <button
+      class="small"
+      aria-label="Slide counterclockwise"
+      on.click={bench.move(index, stretch.slid(-1))}
+    >
+      <Icon name={icons.rotate_ccw}/>
+    </button>
+    <button
+      class="small"
+      aria-label="Slide clockwise"
+      on.click={bench.move(index, stretch.slid(1))}
+    >
+      <Icon name={icons.rotate_cw}/>
+    </button>
+    <button class="small" on.click={bench.move(index, stretch.narrower())}>"Narrower"</button>
+    <button class="small" on.click={bench.move(index, stretch.wider())}>"Wider"</button>
+  </div>
 }

@@ -1,5 +1,5 @@
 import test_tabs { css }
-import ./helpers { drag_beads, ice, listed, open_stall, paint_at, supplies }
+import ./helpers { drag_beads, ice, knots, listed, open_stall, paint_at, supplies }
 import ./rules/limp
 
 with test_tabs
@@ -37,4 +37,28 @@ test "starting over can be undone and redone, but undo doesn't reach another ani
   expect listed(tab) == []
   tab.click("Swan")
   expect tab.is_disabled("Undo")
+}
+
+test "the buttons nudge the chosen thread a bead at a time" {
+  tab = open_stall()
+  drag_beads(tab, 25, 35)
+  tab.click("Adjust 1")
+  for _ in 0..5 { tab.click("Slide clockwise") }
+  tab.click("Slide counterclockwise")
+  for _ in 0..7 { tab.click("Wider") }
+  tab.click("Narrower")
+  tab.click("Adjust 1")
+  expect knots(tab) == [26, 42] and not tab.is_visible("Wider")
+}
+
+test "cutting a thread, or undoing one, leaves no other chosen in its place" {
+  tab = open_stall()
+  for start in [5, 25, 45] { drag_beads(tab, start, start + 10) }
+  tab.click("Adjust 3")
+  expect tab.is_visible("Wider")
+  tab.click("Undo")
+  expect not tab.is_visible("Wider")
+  tab.click("Adjust 1")
+  tab.click("Cut thread 1")
+  expect not tab.is_visible("Wider") and knots(tab) == [25, 35]
 }

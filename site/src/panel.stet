@@ -1,6 +1,7 @@
 // The side panel, which has the tools before a breath and the verdict after it.
 import icons { Icon }
 import ./bench
+import ./hand
 import ./breath
 import ./tools { Tools }
 import ./verdict { Verdict }
@@ -9,7 +10,7 @@ live is_swelling = breath.show is some(show) and show.piece is none
 
 fn press_main_button() {
   if @is_swelling { return }
-  bench.let_go()
+  hand.empty()
   if breath.show is none { breath.blow(bench.plan) } else { breath.put_down() }
 }
 

@@ -3,6 +3,7 @@ import browser
 import vectors { vec2 }
 import ./rules/outline { Point }
 import ./bench
+import ./hand
 import ./breath
 import ./paint/brush
 import ./paint/finale
@@ -14,7 +15,12 @@ var size = vec2(800.0, 600.0)
 
 live tying_camera = Camera.for_tying(silhouette_of(bench.plan.animal).points, @size)
 
-live workpiece = Tying { plan: bench.draft, grip: bench.grip, cursor: bench.cursor }
+live workpiece = Tying {
+  plan: hand.draft,
+  grip: hand.grip,
+  chosen: hand.chosen,
+  cursor: hand.cursor,
+}
 
 live description = if breath.show?.piece is some(piece) {
   "A sugar {piece.plan.animal.name} on a stick, {piece.likeness()}% alike"
@@ -30,24 +36,24 @@ fn place_of(event: PointerEvent) -> Point { @tying_camera.to_picture(vec2(event.
 fn press(event: PointerEvent) {
   if event.button != 0 or @pressed_id is not none or breath.show is not none { return }
   @pressed_id = event.id
-  bench.press(place_of(event))
+  hand.press(place_of(event))
 }
 
 fn move(event: PointerEvent) {
   if breath.show is not none { return }
-  if (@pressed_id else event.id) == event.id { bench.point_at(place_of(event)) }
+  if (@pressed_id else event.id) == event.id { hand.point_at(place_of(event)) }
 }
 
 fn release(event: PointerEvent) {
   if @pressed_id != event.id { return }
   @pressed_id = none
-  bench.release(place_of(event))
+  hand.release(place_of(event))
 }
 
 fn interrupt(event: PointerEvent) {
   if @pressed_id != event.id { return }
   @pressed_id = none
-  bench.let_go()
+  hand.let_go()
 }
 
 fn measure(canvas: HTMLCanvasElement) {
@@ -76,7 +82,7 @@ pub view Stage() {
     on.pointermove={move(event)}
     on.pointerup={release(event)}
     on.pointercancel={interrupt(event)}
-    on.pointerleave={bench.hide_cursor()}
+    on.pointerleave={hand.hide_cursor()}
     on.mount={ResizeObserver(_ => measure(element)).observe(element)}
   ></canvas>
 }

@@ -1,6 +1,6 @@
 import test_tabs { BrowserTab, open_blank_tab, wait }
 import ./helpers {
-  caption, drag, drag_beads, ice, open_stall, paint_at, pixel_of, point_to, stage, supplies,
+  caption, drag, drag_beads, ice, knots, open_stall, paint_at, pixel_of, point_to, stage, supplies,
 }
 import ./rules/limp
 
@@ -61,6 +61,27 @@ test "the ice cools only a short stretch, however far it's dragged" {
   expect supplies(tab) == ["7 of 7 left", "2 of 3 left"]
   expect [77, 80, 90, 93].map(bead => paint_at(tab, limp.points[bead]))
     == [:amber, :frost, :frost, :amber]
+}
+
+test "dragging a tag slides its thread, and dragging an end then moves just that end" {
+  tab = open_stall()
+  drag_beads(tab, 24, 36)
+  drag(tab, limp.points[30] - vec2(0.0, 26.0), limp.points[90])
+  drag_beads(tab, 96, 104)
+  tab.click("Adjust 1")
+  expect knots(tab) == [84, 104] and supplies(tab)[0] == "6 of 7 left"
+  tab.click("Undo")
+  expect knots(tab) == [84, 96]
+}
+
+test "a shaky tap on a tag chooses its thread without moving it" {
+  tab = open_stall()
+  drag_beads(tab, 24, 36)
+  tag = limp.points[30] - vec2(0.0, 26.0)
+  drag(tab, tag, tag + vec2(4.0, 0.0))
+  expect caption(tab) == "Drag its number to slide it, or drag either end."
+  tab.click("Undo")
+  expect knots(tab) == []
 }
 
 fn open_on_phone() -> BrowserTab {

@@ -1,6 +1,7 @@
 // The panel that's shown while the player is tying.
 import icons { Icon }
-import ./bench { Tool }
+import ./bench
+import ./hand { Tool }
 import ./mark_list { MarkList }
 import ./rules/plan { chills_allowed }
 
@@ -41,11 +42,7 @@ pub view Tools() {
 }
 
 view ToolButton(tool: Tool, label: Str, left: Int, allowed: Int, children: view()) {
-  <button
-    class="plain {tool.name}"
-    aria-pressed={bench.tool == tool}
-    on.click={bench.pick_up(tool)}
-  >
+  <button class="plain {tool.name}" aria-pressed={hand.tool == tool} on.click={hand.pick_up(tool)}>
     children()
     <strong>{label}</strong>
     <small>"{left} of {allowed} left"</small>

@@ -81,6 +81,16 @@ fn paint_tag(pen: Pen, mark: Mark, number: Int) {
   pen.fill_text("{number}", at.x, at.y + 4.2)
 }
 
+// Shows the three places where the chosen mark can be dragged.
+pub fn paint_handles(pen: Pen, mark: Mark) {
+  dot(pen, tag_of(mark), tag_radius + 2.0, "transparent")
+  stroke(pen, "white", 2.5)
+  for bead in mark.stretch.ends() {
+    dot(pen, limp.points[bead], 7.0, "white")
+    stroke(pen, if mark.is_tie() { red } else { "#2f7fb8" }, 3.0)
+  }
+}
+
 // A ring round the bead that the next press would take.
 pub fn paint_cursor(pen: Pen, at: Point) {
   dot(pen, at, 9.0, "transparent")

@@ -1,5 +1,6 @@
 // A gesture on the loop that hasn't ended yet. It leaves the plan alone until it does, so one
 // that's interrupted is simply forgotten.
+import ./lie { tag_of }
 import ./limp
 import ./outline { Point }
 import ./plan { Kind, Mark, Plan, longest_chill, mark_on }
@@ -8,36 +9,73 @@ import ./ring { Bead, Stretch, bead_after, steps_between }
 // A tap with the ice cools this many edges.
 const dab = 4
 
-// `is_waiting` means that a tap or a key has fixed the first end, and the next will fix the other.
-pub data Grip { kind: Kind, from: Bead, to: Bead, is_waiting: Bool = false }
+// How near a press has to be, to take hold of a tag or of a mark's end.
+const finger_radius = 13.0
+
+// What's held: a mark that's being drawn, or the tag or one end of a mark in the plan.
+pub type Hold = new_mark(Kind) | tag(Size) | end(Size)
+
+// `from` is where the gesture began, except that for an end it's the mark's other end. `is_waiting`
+// means that a tap or a key has fixed a new mark's first end, and the next will fix the other.
+pub data Grip { hold: Hold, from: Bead, to: Bead, is_waiting: Bool = false }
 
 pub fn Grip.is_tap(self) -> Bool { Stretch.between(@from, @to).span <= 1 }
 
-// The mark that letting go now would make. It's none for a tie whose ends are too close.
-pub fn Grip.mark(self) -> Mark? {
-  mark_on(if @kind == :chill { @cooled() } else { Stretch.between(@from, @to) }, @kind)
+// Whether it's a new tie whose knots are still too close together.
+pub fn Grip.is_too_short(self) -> Bool { @hold is :new_mark(kind) and @new_mark(kind) is none }
+
+// Makes the change that letting go now would make.
+pub fn Grip.apply(self, edit plan: Plan) {
+  match @hold {
+    :new_mark(kind) => plan.add(@new_mark(kind) else return)
+    :tag(index) => plan.move(index, plan.marks[index].stretch.slid(steps_between(@from, @to)))
+    :end(index) => plan.move(index, @stretch_for(plan.marks[index].kind))
+  }
+}
+
+fn Grip.new_mark(self, kind: Kind) -> Mark? {
+  if kind == :chill and @is_tap() {
+    return mark_on(Stretch { start: bead_after(@from, -dab / 2), span: dab }, kind)
+  }
+
+  mark_on(@stretch_for(kind), kind)
 }
 
 // The cold spreads from where the gesture began, and stops when it has gone as far as it may.
-fn Grip.cooled(self) -> Stretch {
-  if @is_tap() {
-    return Stretch { start: bead_after(@from, -dab / 2), span: dab }
-  }
-
-  limited(@from, @to, longest_chill)
+fn Grip.stretch_for(self, kind: Kind) -> Stretch {
+  whole = Stretch.between(@from, @to)
+  if kind != :chill { return whole }
+  steps = min(whole.span, longest_chill)
+  Stretch.between(@from, bead_after(@from, if whole.start == @from { steps } else { -steps }))
 }
 
-fn limited(from: Bead, to: Bead, longest: Int) -> Stretch {
-  whole = Stretch.between(from, to)
-  steps = min(whole.span, longest)
-  Stretch.between(from, bead_after(from, if whole.start == from { steps } else { -steps }))
+// Takes hold of a mark, if the press is on one. Only the chosen mark's ends can be held, since
+// otherwise no new tie could start from an old knot.
+pub fn grip_on_mark(point: Point, plan: Plan, chosen: Size?) -> Grip? {
+  if chosen is some(index) and end_near(point, plan.marks[index].stretch) is some((held, other)) {
+    return Grip { hold: :end(index), from: other, to: held }
+  }
+
+  distances = plan.marks.map(mark => (tag_of(mark) - point).length())
+  nearest = try distances.min()
+  if nearest > finger_radius { return none }
+  bead = limp.nearest_bead(point)
+  Grip { hold: :tag(try distances.find(nearest)), from: bead, to: bead }
+}
+
+// The end that's at this point, and then the other one.
+fn end_near(point: Point, stretch: Stretch) -> (Bead, Bead)? {
+  to_start = (limp.points[stretch.start] - point).length()
+  to_end = (limp.points[stretch.end()] - point).length()
+  if min(to_start, to_end) > finger_radius { return none }
+  if to_start < to_end { (stretch.start, stretch.end()) } else { (stretch.end(), stretch.start) }
 }
 
 // The bead that a pointer means. Two ties often share a knot, as two legs side by side do, so a
 // knot draws a new tie from one bead away.
-pub fn bead_for(point: Point, kind: Kind, plan: Plan) -> Bead {
+pub fn bead_for(point: Point, hold: Hold, plan: Plan) -> Bead {
   bead = limp.nearest_bead(point)
-  if kind == :chill { return bead }
+  if hold is not :new_mark(:tie(_)) { return bead }
   knots = plan.marks.filter(mark => mark.is_tie()).flat_map(mark => mark.stretch.ends())
   if knots.has(bead) { return bead }
   knots.first_where(knot => Stretch.between(knot, bead).span == 1) else bead

@@ -37,6 +37,19 @@ pub fn Stretch.ends(self) -> List<Bead> { [@start, @end()] }
 
 pub fn Stretch.middle(self) -> Bead { bead_after(@start, @span / 2) }
 
+pub fn Stretch.slid(self, steps: Int) -> Stretch {
+  Stretch { start: bead_after(@start, steps), span: @span }
+}
+
+// Adds an edge, or takes one off. The two ends take turns, so the stretch stays where it is.
+pub fn Stretch.wider(self) -> Stretch {
+  Stretch { start: bead_after(@start, -(@span % 2)), span: Span.of(@span + 1) else return self }
+}
+
+pub fn Stretch.narrower(self) -> Stretch {
+  Stretch { start: bead_after(@start, 1 - @span % 2), span: Span.of(@span - 1) else return self }
+}
+
 // Its beads in order, with both ends.
 pub fn Stretch.beads(self) -> List<Bead> {
   List.filled_by(@span + 1, step => bead_after(@start, step))

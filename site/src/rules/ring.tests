@@ -9,3 +9,9 @@ test "a stretch can run past the place where the numbers start again" {
   expect stretch.beads().filter(bead => stretch.has_edge(bead)) == [118, 119, 0, 1]
   expect stretch.beads().filter(bead => stretch.surrounds(bead)) == [119, 0, 1]
 }
+
+test "widening keeps a stretch's middle, and narrowing undoes it" (stretch: Stretch) {
+  expect stretch.wider().middle() == stretch.middle()
+  expect stretch.wider().span == min(stretch.span + 1, 60)
+  if stretch.span < 60 { expect stretch.wider().narrower() == stretch }
+}
