@@ -64,6 +64,24 @@ main {
   touch-action: none;
 }
 
+#stage:focus-visible {
+  border-radius: inherit;
+  outline-offset: -2px;
+}
+
+/* The keys are explained once someone tabs to the canvas. */
+.keys {
+  position: absolute;
+  inset: 0.6rem 1rem auto;
+  color: #cfc8dd;
+  font-size: 0.85rem;
+  pointer-events: none;
+}
+
+#stage:not(:focus-visible) + .keys {
+  display: none;
+}
+
 .caption {
   position: absolute;
   inset: auto 0.5rem 0.5rem;

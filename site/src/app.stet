@@ -1,11 +1,12 @@
 // Tie a Sugar Horse: draw threads across a loop of warm sugar, and blow it into an animal.
 import ./caption { Caption }
+import ./keys
 import ./panel { Panel }
 import ./shelf { Shelf }
 import ./stage { Stage }
 
 view Page() {
-  <div class="stall dark">
+  <div class="stall dark" on.keydown={keys.on_page(event)}>
     <header>
       <hgroup>
         <h1>"Tie a Sugar Horse"</h1>

@@ -1,13 +1,19 @@
 // Blowing a plan, and playing the show that follows.
+import ./hand
+import ./rules/piece { Piece }
 import ./rules/plan { Plan }
 import ./rules/show { Show }
 
 // This is none while the player is tying.
 pub var show: Show? = none
 
+// The last piece, whose outline stays behind the loop as a guide.
+pub var last_try: Piece? = none
+
 pub action blow(plan: Plan) {
   restart if running
 
+  hand.empty()
   @show = Show(plan)
   if Window.matches_media("(prefers-reduced-motion: reduce)") {
     if edit @show is some(playing) { playing.skip_to_end() }
@@ -29,5 +35,10 @@ fn advance(seconds: F64) {
 
 pub fn put_down() {
   blow.stop()
-  @show = none
+  if @show.take()?.piece is some(piece) { @last_try = piece }
+}
+
+pub fn clear_away() {
+  put_down()
+  @last_try = none
 }

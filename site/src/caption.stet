@@ -11,8 +11,10 @@ live advice = if breath.show is some(show) {
   "Drag its number to slide it, or drag either end."
 } else if hand.tool == :ice {
   "Drag along the loop to cool it. A limb bends toward its cold side."
+} else if breath.last_try is not none and not bench.plan.marks.is_empty() {
+  "The dashes show your last try. Drag a number to move that thread."
 } else if bench.plan.marks.is_empty() {
-  "Drag between two points on the loop, where a leg should come out."
+  "Drag between any two points on the loop to tie them. Try the two rings."
 } else {
   "The more sugar a thread cuts off, the longer that limb grows. Drag a number to move it."
 }

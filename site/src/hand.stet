@@ -4,10 +4,13 @@ import ./bench
 import ./rules/grip { Grip, Hold, bead_for, grip_on_mark, is_near_loop }
 import ./rules/outline { Point }
 import ./rules/plan { Kind, Plan, Refusal, chills_allowed }
-import ./rules/ring { Bead }
+import ./rules/ring { Bead, bead_after }
 
 // A press that moves less than this is a tap, however shaky the finger.
 const tremor = 5.0
+
+// Where the keyboard starts.
+const top_bead: Bead = 90
 
 pub table Tool | kind: Kind {
   thread       | :tie(:snug)
@@ -43,7 +46,6 @@ fn with_grip(take changed: Plan, held: Grip?) -> Plan {
 // Forgets the gesture, and leaves the plan as it was.
 pub fn let_go() {
   @grip = none
-  @cursor = none
   @complaint = none
   @resting_at = none
 }
@@ -69,6 +71,7 @@ pub fn hide_cursor() { @cursor = none }
 pub fn press(point: Point) {
   if @grip is not none { return point_at(point) }
   let_go()
+  @cursor = none
   @resting_at = point
   @grip = grip_on_mark(point, bench.plan, @chosen)
   match @grip?.hold {
@@ -99,6 +102,22 @@ pub fn release(point: Point) {
   } else {
     finish()
   }
+}
+
+// Moves the cursor round the loop, as an arrow key does.
+pub fn walk(steps: Int) {
+  bead = bead_after(@cursor else top_bead, steps)
+  @cursor = bead
+  if edit @grip is some(held) { held.to = bead }
+}
+
+// Fixes one end of a new mark at the cursor, as Enter does.
+pub fn pin() {
+  bead = @cursor else top_bead
+  @complaint = none
+  if @grip is none { begin(bead) } else { finish() }
+  if edit @grip is some(held) { held.is_waiting = true }
+  @cursor = bead
 }
 
 fn begin(bead: Bead) {

@@ -50,6 +50,7 @@ li.chosen {
 }
 
 .nudges button {
+  background: #2e2a52;
   flex: 1;
 }
 

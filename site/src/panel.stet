@@ -1,7 +1,6 @@
 // The side panel, which has the tools before a breath and the verdict after it.
 import icons { Icon }
 import ./bench
-import ./hand
 import ./breath
 import ./tools { Tools }
 import ./verdict { Verdict }
@@ -10,7 +9,6 @@ live is_swelling = breath.show is some(show) and show.piece is none
 
 fn press_main_button() {
   if @is_swelling { return }
-  hand.empty()
   if breath.show is none { breath.blow(bench.plan) } else { breath.put_down() }
 }
 

@@ -6,7 +6,7 @@ import ./rules/animal { Animal }
 import ./rules/silhouette { silhouette_of }
 
 fn choose(animal: Animal) {
-  breath.put_down()
+  if animal == bench.plan.animal { breath.put_down() } else { breath.clear_away() }
   bench.choose(animal)
 }
 

@@ -5,10 +5,12 @@ import ./rules/outline { Point }
 import ./bench
 import ./hand
 import ./breath
+import ./keys
 import ./paint/brush
 import ./paint/finale
 import ./paint/tying { Tying }
 import ./rules/camera { Camera }
+import ./rules/recipe
 import ./rules/silhouette { silhouette_of }
 
 var size = vec2(800.0, 600.0)
@@ -20,6 +22,12 @@ live workpiece = Tying {
   grip: hand.grip,
   chosen: hand.chosen,
   cursor: hand.cursor,
+  suggestion: if bench.plan.marks.is_empty() and hand.tool == :thread {
+    recipe.masters(bench.plan.animal).marks[0]
+  } else {
+    none
+  },
+  last_try: breath.last_try,
 }
 
 live description = if breath.show?.piece is some(piece) {
@@ -76,8 +84,12 @@ pub view Stage() {
 
   <canvas
     id="stage"
-    role="img"
+    role="application"
+    tabindex="0"
+    aria-describedby="keys"
     aria-label={@description}
+    on.keydown={keys.on_loop(event)}
+    on.blur={hand.hide_cursor()}
     on.pointerdown={press(event)}
     on.pointermove={move(event)}
     on.pointerup={release(event)}
@@ -85,4 +97,7 @@ pub view Stage() {
     on.pointerleave={hand.hide_cursor()}
     on.mount={ResizeObserver(_ => measure(element)).observe(element)}
   ></canvas>
+  <p id="keys" class="keys">
+    "Arrows walk round the loop, and Enter fixes each end. T ties, C cools and B blows."
+  </p>
 }

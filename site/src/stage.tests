@@ -29,7 +29,7 @@ test "a stray tap on the sky does nothing, with either tool" {
   tab = open_stall()
   sky = vec2(60.0, -200.0)
   drag(tab, sky, sky)
-  expect caption(tab) == "Drag between two points on the loop, where a leg should come out."
+  expect caption(tab) == "Drag between any two points on the loop to tie them. Try the two rings."
   tab.click(ice)
   drag(tab, sky, sky)
   expect supplies(tab) == ["7 of 7 left", "3 of 3 left"]

@@ -1,6 +1,8 @@
 import test_tabs { css, wait }
 import vectors { vec2 }
-import ./helpers { blow, drag_beads, likeness, listed, open_stall, paint_at, paint_of, stage }
+import ./helpers {
+  blow, caption, drag_beads, likeness, listed, open_stall, paint_at, paint_of, stage,
+}
 
 with test_tabs
 
@@ -17,9 +19,9 @@ test "a loop with no ties blows into a ball, which wins nothing" {
 
 test "a tie under the belly blows out a leg, and the piece ends up on a stick" {
   tab = open_stall()
-  drag_beads(tab, 24, 36)
   gap_between_legs = vec2(0.0, 190.0)
   expect paint_at(tab, gap_between_legs) == :night
+  drag_beads(tab, 24, 36)
   tab.click("Blow")
   wait(3s)
   expect paint_at(tab, gap_between_legs) == :amber
@@ -51,6 +53,17 @@ test "the threads can't be touched during a breath, and are all there afterward"
   expect likeness(tab).size == 1
   tab.click("Back to my threads")
   expect listed(tab) == ["Limb 6 o'clock"] and likeness(tab) == []
+}
+
+test "the last try stays as a guide, but only for that animal" {
+  tab = open_stall()
+  drag_beads(tab, 25, 35)
+  blow(tab)
+  tab.click("Back to my threads")
+  expect caption(tab) == "The dashes show your last try. Drag a number to move that thread."
+  tab.click("Swan")
+  drag_beads(tab, 25, 35, animal: :swan)
+  expect caption(tab).starts_with("The more sugar a thread cuts off")
 }
 
 test "choosing another animal during a breath drops the piece" {

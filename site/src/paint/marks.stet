@@ -6,7 +6,7 @@ import ../rules/limp
 import ../rules/outline { Point }
 import ../rules/plan { Mark, Pull }
 import ../rules/ring { Stretch }
-import ./brush { Pen, dot, fill, stroke, trace_line }
+import ./brush { Pen, dot, fill, stroke, stroke_dashed, trace_line }
 
 const red = "#d92b2b"
 const dark_red = "#6e0f14"
@@ -27,7 +27,21 @@ pub fn paint_limp(pen: Pen, marks: [Mark]) {
 }
 
 fn paint_limp_thread(pen: Pen, stretch: Stretch, pull: Pull) {
-  paint_thread(pen, List.filled_by(17, step => along_thread(stretch, pull, F64(step) / 16.0)))
+  paint_thread(pen, limp_line(stretch, pull))
+}
+
+fn limp_line(stretch: Stretch, pull: Pull) -> List<Point> {
+  List.filled_by(17, step => along_thread(stretch, pull, F64(step) / 16.0))
+}
+
+pub fn paint_suggestion(pen: Pen, stretch: Stretch) {
+  trace_line(pen, limp_line(stretch, :snug)[2..15])
+  stroke_dashed(pen, "#7a3c08", 2.5)
+  for bead in stretch.ends() {
+    dot(pen, limp.points[bead], 10.0, "transparent")
+    stroke(pen, "#7a3c08", 5.5)
+    stroke(pen, "white", 3.5)
+  }
 }
 
 pub fn paint_swelling(pen: Pen, bubble: Bubble, points: [Point]) {

@@ -1,22 +1,35 @@
 // The picture before the breath.
+import browser
 import ../rules/camera { Camera }
 import ../rules/grip { Grip }
 import ../rules/limp
-import ../rules/plan { Plan }
+import ../rules/plan { Mark, Plan }
 import ../rules/ring { Bead }
-import ./brush { Pen, look_through }
+import ./brush { Pen, fill, look_through, stroke_dashed, trace_loop }
+import ../rules/sketch
+import ../rules/piece { Piece }
 import ./marks
 import ./night
 import ./sugar
 
 // `plan` includes the mark that's being drawn.
-pub data Tying { plan: Plan, grip: Grip?, chosen: Size?, cursor: Bead? }
+pub data Tying {
+  plan: Plan,
+  grip: Grip?,
+  chosen: Size?,
+  cursor: Bead?,
+  // A tie for a beginner to trace.
+  suggestion: Mark?,
+  last_try: Piece?,
+}
 
 pub fn paint(pen: Pen, camera: Camera, tying: Tying) {
   night.paint(pen, camera.size, 0.0)
   look_through(pen, camera)
   night.paint_silhouette(pen, tying.plan.animal)
+  paint_guides(pen, tying)
   sugar.paint_limp(pen, limp.points)
+  if tying.suggestion is some(mark) { marks.paint_suggestion(pen, mark.stretch) }
   marks.paint_limp(pen, tying.plan.marks)
 
   // A tie that's still too short isn't in the plan yet.
@@ -26,4 +39,22 @@ pub fn paint(pen: Pen, camera: Camera, tying: Tying) {
 
   if tying.chosen is some(index) { marks.paint_handles(pen, tying.plan.marks[index]) }
   if tying.cursor is some(bead) { marks.paint_cursor(pen, limp.points[bead]) }
+}
+
+// The last piece is shown in dashes, and only the limbs that have changed since then are sketched.
+fn paint_guides(pen: Pen, tying: Tying) {
+  warmth = pen.create_radial_gradient(0, 0, 90, 0, 0, 330)
+  warmth.add_color_stop(0, "rgb(255 160 30 / 0.7)")
+  warmth.add_color_stop(1, "rgb(255 140 30 / 0.25)")
+  for limb in sketch.limbs(tying.plan.marks) {
+    if tying.last_try?.plan.marks.has(limb.mark) else false { continue }
+    trace_loop(pen, limb.points)
+    pen.fill_style = warmth
+    pen.fill()
+  }
+
+  if tying.last_try is some(piece) {
+    trace_loop(pen, piece.points)
+    stroke_dashed(pen, "#ffbe55", 1.8)
+  }
 }

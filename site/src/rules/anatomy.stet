@@ -5,7 +5,7 @@ import ./ring { Bead, Stretch, bead_after, bead_count }
 import ./thread { Thread }
 
 // A limb is this much narrower at its tip than at its root.
-const taper = 0.3
+pub const taper = 0.3
 
 // Cold sugar doesn't stretch. Sugar that a tie has pinched off is drawn out long, and the rest
 // swells to take whatever air is left.

@@ -17,7 +17,7 @@ const steps_per_frame = 16
 const glide = 0.97
 
 // How many times its limp length each kind of warm sugar can reach.
-const pinched_growth = 4.6
+pub const pinched_growth = 4.6
 const most_free_growth = 2.6
 
 pub type Bubble {

@@ -33,18 +33,18 @@ fn parse_mark(text: Str) -> Mark? {
   mark_on(stretch, kind)
 }
 
-// How the stall's old master ties each animal.
+// How the stall's old master ties each animal. A beginner is shown the first tie.
 pub fn masters(animal: Animal) -> Plan {
   parse(animal, masters_text(animal)) else panic("the master's recipe breaks the rules")
 }
 
 table masters_text(animal: Animal) -> Text {
-  :horse    => "snug.118.13-tight.12.10-tight.36.11-snug.47.11-snug.63.27-slack.68.12-slack.103.14"
+  :horse    => "tight.36.11-snug.118.13-tight.12.10-snug.47.11-snug.63.27-slack.68.12-slack.103.14"
     + "-chill.67.7-chill.114.2"
   :goldfish => "snug.105.13-snug.119.19-slack.28.5-snug.82.12-chill.9.6-chill.90.4"
   :swan     => "tight.68.22-tight.74.6-slack.95.15-slack.115.13-chill.104.7-chill.116.3"
   :rabbit   => "snug.71.12-snug.83.11-snug.48.50-slack.119.8-snug.36.7-chill.43.10-chill.26.8"
-  :elephant => "slack.8.12-slack.34.13-snug.51.16-slack.118.5-snug.34.57-chill.62.5"
+  :elephant => "slack.34.13-slack.8.12-snug.51.16-slack.118.5-snug.34.57-chill.62.5"
   :giraffe  =>
     "snug.8.9-slack.18.7-snug.30.8-tight.41.10-tight.66.26-slack.74.5-snug.111.8" + "-chill.116.3"
 }

@@ -57,5 +57,10 @@ pub fn Stretch.beads(self) -> List<Bead> {
 
 pub fn Stretch.has_edge(self, edge: Bead) -> Bool { steps_between(@start, edge) < @span }
 
+// Whether the other stretch is a smaller part of this one.
+pub fn Stretch.holds(self, other: Stretch) -> Bool {
+  other.span < @span and steps_between(@start, other.start) + other.span <= @span
+}
+
 // Whether the bead is in the stretch, and isn't one of its ends.
 pub fn Stretch.surrounds(self, bead: Bead) -> Bool { 0 < steps_between(@start, bead) < @span }

@@ -1,0 +1,49 @@
+import test_tabs { wait }
+import ./helpers { drag_beads, knots, likeness, listed, open_stall, point_to, stage }
+import ./rules/limp
+
+with test_tabs
+
+test "a piece can be tied, cooled and blown with only the keyboard" {
+  tab = open_stall()
+  tab.focus(stage)
+  for key in ["enter", "shift+right", "shift+right", "left", "enter"] { tab.press(key) }
+  expect knots(tab) == [90, 99]
+  for key in ["c", "shift+left", "space", "left", "left", "space"] { tab.press(key) }
+  expect listed(tab) == ["Limb 12 o'clock", "Cooled 12 o'clock"]
+  tab.press("b")
+  wait(3s)
+  expect likeness(tab).size == 1
+  tab.press("ctrl+z")
+  tab.press("escape")
+  expect listed(tab).size == 2
+  tab.press("ctrl+z")
+  expect listed(tab).size == 1
+  tab.press("ctrl+shift+z")
+  expect listed(tab).size == 2
+}
+
+test "a key in the middle of a drag calls the drag off" {
+  tab = open_stall()
+  drag_beads(tab, 5, 15)
+  point_to(tab, limp.points[60])
+  tab.pointer_down()
+  point_to(tab, limp.points[75])
+  tab.press(each("escape", "b", "c"))
+  tab.pointer_up()
+  tab.press("escape")
+  expect knots(tab) == [5, 15] and listed(tab).size == 1
+}
+
+test "undoing a thread while its end is being dragged drops it" {
+  tab = open_stall()
+  drag_beads(tab, 5, 15)
+  tab.click("Adjust 1")
+  point_to(tab, limp.points[15])
+  tab.pointer_down()
+  point_to(tab, limp.points[25])
+  tab.press("ctrl+z")
+  point_to(tab, limp.points[30])
+  tab.pointer_up()
+  expect knots(tab) == [] and listed(tab) == []
+}
