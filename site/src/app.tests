@@ -7,7 +7,7 @@ with test_tabs
 
 test "the page opens on a limp loop over the horse's silhouette" {
   tab = open_stall()
-  expect tab.texts(css(".shelf [aria-pressed=true] span")) == ["Horse"]
+  expect tab.texts(css(".shelf [aria-pressed=true] .title")) == ["Horse"]
   for bead in [0, 30, 60, 90] { expect paint_at(tab, limp.points[bead]) == :amber }
   expect paint_at(tab, vec2(-170.0, -150.0)) == :silhouette
   expect paint_at(tab, vec2(100.0, -130.0)) == :night

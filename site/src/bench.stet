@@ -1,18 +1,20 @@
 // What's on the workbench: the plan that the player is making, and its history.
 import extra/undo
+import ./cupboard
 import ./hand
 import ./rules/animal { Animal }
 import ./rules/plan { Plan, Pull }
 import ./rules/ring { Stretch }
 
-pub var plan = Plan(:horse)
+pub var plan = cupboard.kept.draft(cupboard.kept.latest_animal())
 pub var history = undo.History<Plan>.new()
 
 pub fn choose(animal: Animal) {
   hand.empty()
   if animal == @plan.animal { return }
-  @plan = Plan(animal)
+  @plan = cupboard.kept.draft(animal)
   @history.clear()
+  cupboard.keep_draft(@plan)
 }
 
 // Every change to the plan comes through here, so each is one step to undo.
@@ -20,16 +22,19 @@ pub fn adopt(changed: Plan) {
   if changed.marks.size == @plan.marks.size { hand.let_go() } else { hand.empty() }
   if changed == @plan { return }
   @history.record(replace(edit @plan, changed))
+  cupboard.keep_draft(@plan)
 }
 
 pub fn take_back() {
   hand.empty()
   @history.undo(edit @plan)
+  cupboard.keep_draft(@plan)
 }
 
 pub fn redo() {
   hand.empty()
   @history.redo(edit @plan)
+  cupboard.keep_draft(@plan)
 }
 
 pub fn start_over() { adopt(Plan(@plan.animal)) }

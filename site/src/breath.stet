@@ -2,7 +2,8 @@
 import ./hand
 import ./rules/piece { Piece }
 import ./rules/plan { Plan }
-import ./rules/show { Show }
+import ./rules/show { Show, show_seconds }
+import ./cupboard
 
 // This is none while the player is tying.
 pub var show: Show? = none
@@ -15,9 +16,7 @@ pub action blow(plan: Plan) {
 
   hand.empty()
   @show = Show(plan)
-  if Window.matches_media("(prefers-reduced-motion: reduce)") {
-    if edit @show is some(playing) { playing.skip_to_end() }
-  }
+  if Window.matches_media("(prefers-reduced-motion: reduce)") { advance(show_seconds) }
 
   var last_frame = await Window.next_frame()
   while @show is some(playing) and not playing.is_over() {
@@ -30,7 +29,9 @@ pub action blow(plan: Plan) {
 }
 
 fn advance(seconds: F64) {
+  was_set = @show?.piece is not none
   if edit @show is some(playing) { playing.advance(seconds) }
+  if not was_set and @show?.piece is some(piece) { cupboard.offer(piece) }
 }
 
 pub fn put_down() {

@@ -28,8 +28,22 @@ button[aria-pressed="true"] {
 svg {
   width: 2.75rem;
   height: 2.75rem;
+  overflow: visible;
 }
 
 .shadow {
   fill: #7a74b3;
+}
+
+.candy {
+  fill: #f7a928;
+  stroke: #c96a0e;
+  stroke-width: 2.5;
+  stroke-linejoin: round;
+  filter: drop-shadow(0 0 4px rgb(255 150 40 / 0.6));
+}
+
+.stick {
+  stroke: #d9b679;
+  stroke-width: 4;
 }

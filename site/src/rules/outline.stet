@@ -1,5 +1,6 @@
 // Closed outlines. Their corners lie on a fine grid of whole numbers, so that whether two edges
 // meet, and what it means to move an outline, are exact.
+import json { Json }
 import vectors { Vec2, vec2 }
 
 // A place in the picture's units, where y runs downward. The limp loop is about 300 units wide.
@@ -10,6 +11,7 @@ const reach = 1_000_000
 
 pub type Coordinate = Int where -reach <= it <= reach
 pub data Corner { x: Coordinate, y: Coordinate }
+pub Corner is Json
 
 // The nearest place on the grid.
 pub fn Corner.near(point: Point) -> Corner {

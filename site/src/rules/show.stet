@@ -12,7 +12,7 @@ const frames_per_second = 60.0
 const set_at: F64 = F64(breath_frames) / frames_per_second
 const lifted_at: F64 = set_at + 1.3
 const mounted_at: F64 = lifted_at + 0.9
-const still_at: F64 = mounted_at + 4.0
+pub const show_seconds: F64 = mounted_at + 4.0
 
 pub type Show {
   pub readonly plan: Plan,
@@ -27,7 +27,7 @@ pub fn Show.new(plan: Plan) -> Show {
 }
 
 pub fn Show.advance(edit self, seconds: F64) {
-  @seconds = min(@seconds + seconds, still_at)
+  @seconds = min(@seconds + seconds, show_seconds)
   while not @bubble.is_set() and F64(@bubble.frame) < @seconds * frames_per_second {
     @bubble.advance()
   }
@@ -35,9 +35,9 @@ pub fn Show.advance(edit self, seconds: F64) {
   if @bubble.is_set() and @piece is none { @piece = judge(@plan, @bubble) }
 }
 
-pub fn Show.skip_to_end(edit self) { @advance(still_at) }
+pub fn Show.skip_to_end(edit self) { @advance(show_seconds) }
 
-pub fn Show.is_over(self) -> Bool { @seconds >= still_at }
+pub fn Show.is_over(self) -> Bool { @seconds >= show_seconds }
 
 pub fn Show.points(self) -> List<Point> { centered_skin(@bubble) }
 
@@ -49,7 +49,8 @@ pub fn Show.mounting(self) -> F64 { @progress(lifted_at, mounted_at) }
 
 // How far the stick leans, in radians. It rocks a few times and comes to rest.
 pub fn Show.sway(self) -> F64 {
-  0.05 * ((@seconds - lifted_at) * 4.0).sin() * @mounting() * (1.0 - @progress(lifted_at, still_at))
+  0.05 * ((@seconds - lifted_at) * 4.0).sin() * @mounting()
+    * (1.0 - @progress(lifted_at, show_seconds))
 }
 
 fn Show.progress(self, start: F64, end: F64) -> F64 {

@@ -1,0 +1,62 @@
+import test_tabs { BrowserTab, css, wait }
+import ./helpers { blow, drag_beads, knots, likeness, listed, open_stall }
+
+with test_tabs
+
+fn horse_label(tab: BrowserTab) -> Text { tab.name_of(css(".shelf button:first-child")) }
+
+test "each animal keeps its own threads, through a reload too" {
+  tab = open_stall()
+  drag_beads(tab, 25, 35)
+  drag_beads(tab, 55, 65)
+  tab.click("Undo")
+  tab.click("Swan")
+  drag_beads(tab, 85, 95, animal: :swan)
+  tab.reload()
+  wait(400ms)
+  expect tab.texts(css(".shelf [aria-pressed=true] .title")) == ["Swan"]
+  expect listed(tab) == ["Limb 12 o'clock"]
+  tab.click("Horse")
+  expect knots(tab) == [25, 35]
+}
+
+test "the shelf shows the best piece, and a worse one doesn't replace it" {
+  tab = open_stall()
+  tab.set_reduced_motion(true)
+  expect horse_label(tab) == "Horse" and tab.count(css(".shelf .candy")) == 0
+  for (from, to) in [(0, 11), (11, 22), (36, 47), (47, 58), (63, 86), (104, 116)] {
+    drag_beads(tab, from, to)
+  }
+
+  blow(tab)
+  shape = tab.attribute(css(".shelf .candy"), "d")
+  tab.click("Back to my threads")
+  tab.click("Start over")
+  blow(tab)
+  expect likeness(tab) == ["47%"]
+  tab.reload()
+  expect horse_label(tab) == "Horse, best 62%" and tab.count(css(".shelf .won")) == 1
+  expect tab.attribute(css(".shelf .candy"), "d") == shape
+}
+
+test "two tabs that blow at the same time both get their piece on the shelf" {
+  (first, second) = (open_stall(), open_stall())
+  second.click("Swan")
+  first.click("Blow")
+  second.click("Blow")
+  wait(4s)
+  first.reload()
+  expect horse_label(first) == "Horse, best 47%" and first.is_visible("Swan, best 60%")
+}
+
+test "a saved plan with too many ties, or damaged text, gives a bare loop" {
+  tab = open_stall()
+  five = "snug.0.9-snug.20.9-snug.40.9-snug.60.9-snug.80.9"
+  tab.store(
+    :local,
+    "sugar-horse",
+    each("\{\"latest\":\"swan\",\"drafts\":\{\"swan\":\"{five}\"}}", "?"),
+  )
+  tab.reload()
+  expect listed(tab) == [] and tab.is_visible("Blow")
+}
