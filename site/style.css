@@ -120,6 +120,26 @@ main {
   font-style: italic;
 }
 
+.pair {
+  display: flex;
+  gap: 0.5rem;
+}
+
+.pair button {
+  flex: 1;
+}
+
+button.quiet {
+  border-color: transparent;
+  border-radius: 0.6rem;
+  background: #2e2a52;
+  white-space: nowrap;
+}
+
+button.quiet:hover {
+  background: #3b3668;
+}
+
 button.main {
   flex: none;
   height: 3rem;

@@ -5,16 +5,26 @@ import ./rules/plan { Plan }
 import ./rules/show { Show, show_seconds }
 import ./cupboard
 
+// Whose plan is being blown. Only a new piece of the player's own can go on the shelf.
+pub table Maker | byline: Str {
+  player | "Your piece"
+  shelf | "Your best piece"
+  master | "The old master's piece"
+}
+
+pub var maker = Maker.player
+
 // This is none while the player is tying.
 pub var show: Show? = none
 
 // The last piece, whose outline stays behind the loop as a guide.
 pub var last_try: Piece? = none
 
-pub action blow(plan: Plan) {
+pub action blow(plan: Plan, by: Maker = :player) {
   restart if running
 
   hand.empty()
+  @maker = by
   @show = Show(plan)
   if Window.matches_media("(prefers-reduced-motion: reduce)") { advance(show_seconds) }
 
@@ -31,12 +41,12 @@ pub action blow(plan: Plan) {
 fn advance(seconds: F64) {
   was_set = @show?.piece is not none
   if edit @show is some(playing) { playing.advance(seconds) }
-  if not was_set and @show?.piece is some(piece) { cupboard.offer(piece) }
+  if @maker == :player and not was_set and @show?.piece is some(piece) { cupboard.offer(piece) }
 }
 
 pub fn put_down() {
   blow.stop()
-  if @show.take()?.piece is some(piece) { @last_try = piece }
+  if @show.take()?.piece is some(piece) and @maker == :player { @last_try = piece }
 }
 
 pub fn clear_away() {

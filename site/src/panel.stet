@@ -2,6 +2,9 @@
 import icons { Icon }
 import ./bench
 import ./breath
+import ./cupboard
+import ./rules/plan { Plan }
+import ./rules/recipe
 import ./tools { Tools }
 import ./verdict { Verdict }
 
@@ -12,11 +15,25 @@ fn press_main_button() {
   if breath.show is none { breath.blow(bench.plan) } else { breath.put_down() }
 }
 
+// Undo brings the player's own threads back.
+fn borrow(plan: Plan) {
+  bench.adopt(plan)
+  breath.put_down()
+}
+
 pub view Panel() {
   <aside class="panel">
-    if breath.show is none { <Tools/> }
+    if breath.show is none {
+      <Tools/>
+      <Examples/>
+    }
     if @is_swelling { <p class="swelling">"Pffff…"</p> }
-    if breath.show?.piece is some(piece) { <Verdict piece={piece}/> }
+    if breath.show?.piece is some(piece) {
+      <Verdict piece={piece} byline={breath.maker.byline}/>
+      if breath.maker != :player {
+        <button class="quiet" on.click={borrow(piece.plan)}>"Start from these threads"</button>
+      }
+    }
 
     // This stays one button throughout, so that it keeps the focus.
     <button class="primary main" aria-disabled={@is_swelling} on.click={press_main_button()}>
@@ -29,4 +46,22 @@ pub view Panel() {
       }
     </button>
   </aside>
+}
+
+view Examples() {
+  live animal = bench.plan.animal
+
+  <div class="pair">
+    <button class="quiet" on.click={breath.blow(recipe.masters(@animal), by: :master)}>
+      <Icon name={icons.eye}/>
+      "Watch the master"
+    </button>
+    if cupboard.kept.best(@animal) is some(best)
+        and recipe.parse(@animal, best.recipe) is some(plan) {
+      <button class="quiet" on.click={breath.blow(plan, by: :shelf)}>
+        <Icon name={icons.star}/>
+        "My best, {best.likeness}%"
+      </button>
+    }
+  </div>
 }

@@ -4,10 +4,11 @@ import ./rules/animal { Animal }
 import ./rules/piece { Piece, star_marks }
 import ./rules/silhouette { silhouette_of }
 
-pub view Verdict(piece: Piece) {
+pub view Verdict(piece: Piece, byline: Str) {
   live animal = piece.plan.animal
 
   <section class="verdict" aria-label="Verdict">
+    <p class="byline muted">{byline}</p>
     <h2>{remark(@animal, piece.stars())}</h2>
     <p class="likeness"><strong>"{piece.likeness()}%"</strong> " alike"</p>
     <Stars count={piece.stars()}/>

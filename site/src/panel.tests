@@ -1,0 +1,40 @@
+import test_tabs { css }
+import ./helpers { blow, drag_beads, knots, likeness, listed, open_stall, supplies }
+
+with test_tabs
+
+test "watching the master changes neither the player's threads nor the shelf" {
+  tab = open_stall()
+  drag_beads(tab, 25, 35)
+  blow(tab, button: "Watch the master")
+  expect likeness(tab) == ["81%"] and tab.is_visible("The old master's piece")
+  expect tab.is_visible("A horse to be proud of") and tab.count(css(".verdict .won")) == 3
+  expect tab.count(css(".verdict .next")) == 0
+  tab.click("Back to my threads")
+  expect knots(tab) == [25, 35] and tab.count(css(".shelf .candy")) == 0
+}
+
+test "the master's threads can be borrowed, and undo gives the player's own back" {
+  tab = open_stall()
+  tab.set_reduced_motion(true)
+  drag_beads(tab, 25, 35)
+  tab.click("Watch the master")
+  tab.click("Start from these threads")
+  expect supplies(tab) == ["0 of 7 left", "1 of 3 left"]
+  tab.click("Undo")
+  expect knots(tab) == [25, 35]
+}
+
+test "the best piece can be blown again after its threads are gone" {
+  tab = open_stall()
+  tab.set_reduced_motion(true)
+  drag_beads(tab, 63, 86)
+  tab.click("Blow")
+  score = likeness(tab)
+  tab.click("Back to my threads")
+  tab.click("Start over")
+  tab.click("My best, {score[0]}")
+  expect likeness(tab) == score and tab.is_visible("Your best piece")
+  tab.click("Start from these threads")
+  expect knots(tab) == [63, 86]
+}
