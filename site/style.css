@@ -181,3 +181,7 @@ button.main {
     order: -1;
   }
 }
+
+.toasts {
+  --toasts-inset: 1rem 1rem auto auto;
+}

@@ -1,9 +1,17 @@
 // Tie a Sugar Horse: draw threads across a loop of warm sugar, and blow it into an animal.
+import site
+import widgets/toasts { ToastList }
 import ./caption { Caption }
 import ./keys
 import ./panel { Panel }
 import ./shelf { Shelf }
+import ./sharing
 import ./stage { Stage }
+
+// The page works from any folder of a site.
+const config = site.Config { base: "./" }
+
+task follow_link { sharing.open_link() }
 
 view Page() {
   <div class="stall dark" on.keydown={keys.on_page(event)}>
@@ -18,5 +26,6 @@ view Page() {
       <div class="stage"><Stage/><Caption/></div>
       <Panel/>
     </main>
+    <ToastList/>
   </div>
 }

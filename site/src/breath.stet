@@ -7,9 +7,10 @@ import ./cupboard
 
 // Whose plan is being blown. Only a new piece of the player's own can go on the shelf.
 pub table Maker | byline: Str {
-  player | "Your piece"
-  shelf | "Your best piece"
-  master | "The old master's piece"
+  player        | "Your piece"
+  shelf         | "Your best piece"
+  master        | "The old master's piece"
+  friend        | "A friend's piece"
 }
 
 pub var maker = Maker.player

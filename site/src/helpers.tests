@@ -9,8 +9,8 @@ import ./rules/silhouette { silhouette_of }
 
 pub const stage = css("#stage")
 
-pub fn open_stall(address: Str = "/") -> BrowserTab {
-  tab = open_blank_tab()
+pub fn open_stall(address: Str = "/", browser: Str = "tab") -> BrowserTab {
+  tab = open_blank_tab(browser: browser)
   tab.resize(1200, 760)
   tab.set_frame_rate(5)
   tab.visit(address)

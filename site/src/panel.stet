@@ -5,6 +5,7 @@ import ./breath
 import ./cupboard
 import ./rules/plan { Plan }
 import ./rules/recipe
+import ./sharing { Sharing }
 import ./tools { Tools }
 import ./verdict { Verdict }
 
@@ -28,8 +29,9 @@ pub view Panel() {
       <Examples/>
     }
     if @is_swelling { <p class="swelling">"Pffff…"</p> }
-    if breath.show?.piece is some(piece) {
+    if breath.show is some(show) and show.piece is some(piece) {
       <Verdict piece={piece} byline={breath.maker.byline}/>
+      <Sharing show={show}/>
       if breath.maker != :player {
         <button class="quiet" on.click={borrow(piece.plan)}>"Start from these threads"</button>
       }
