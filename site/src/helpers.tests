@@ -12,7 +12,7 @@ pub const stage = css("#stage")
 pub fn open_stall(address: Str = "/", browser: Str = "tab") -> BrowserTab {
   tab = open_blank_tab(browser: browser)
   tab.resize(1200, 760)
-  tab.set_frame_rate(5)
+  tab.set_frame_rate(4)
   tab.visit(address)
   wait(400ms)
   tab
@@ -66,10 +66,10 @@ pub const ice = css(".tools .ice")
 
 pub fn listed(tab: BrowserTab) -> List<Text> { tab.texts(css(".marks .name")) }
 
-// Blows the plan, and waits until the piece is still on its stick.
+// Blows the plan, and waits until the piece is on its stick.
 pub fn blow(tab: BrowserTab, button: Str = "Blow") {
   tab.click(button)
-  wait(10s)
+  wait(5500ms)
 }
 
 pub fn likeness(tab: BrowserTab) -> List<Text> { tab.texts(css(".likeness strong")) }

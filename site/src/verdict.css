@@ -10,6 +10,7 @@
 }
 
 h2 {
+  margin: 0;
   font-family: var(--font-heading);
   font-size: 1.6rem;
 }

@@ -2,7 +2,7 @@
 import browser
 import random
 import vectors { vec2 }
-import ../rules/outline { Point, inward_at, rounded }
+import ../rules/outline { Point, bounds, inward_at, rounded }
 import ./brush { Pen, add_loop, cast_halo, dot, fill, stroke, trace_loop }
 
 // The way to the lamp, which is above and to the left.
@@ -31,8 +31,7 @@ pub fn paint_blown(pen: Pen, points: [Point]) {
   amber.add_color_stop(1, "rgb(250 164 34 / 0.95)")
   fill_glowing(pen, amber)
   pen.clip()
-  darken_edge(pen, points, "rgb(186 68 0)", 52.0)
-  darken_edge(pen, points, "rgb(124 34 0)", 15.0)
+  darken_edge(pen, points)
   paint_specks(pen)
 
   smooth = rounded(points)
@@ -55,16 +54,20 @@ fn fill_glowing(pen: Pen, color: CanvasGradient) {
   pen.restore()
 }
 
-// Near the edge, one looks through more sugar, so it's darker there. This fills everything outside
-// the outline, which the clip hides, and so leaves only the halo that falls inside.
-fn darken_edge(pen: Pen, points: [Point], color: Str, reach: F64) {
+// Near the edge, one looks through more sugar, so it's darker there. This fills a frame outside the
+// outline, which the clip hides, and so leaves only the halo that falls inside. Blur is slow, so
+// the frame is no larger than it has to be, and the last few units are done with plain strokes.
+fn darken_edge(pen: Pen, points: [Point]) {
+  (low, high) = bounds(points)
   pen.save()
   trace_loop(pen, points)
-  pen.rect(-1000, -1000, 2000, 2000)
-  cast_halo(pen, color, reach)
+  pen.rect(low.x - 50.0, low.y - 50.0, high.x - low.x + 100.0, high.y - low.y + 100.0)
+  cast_halo(pen, "rgb(180 62 0)", 50.0)
   pen.fill_style = "#7a2400"
   pen.fill(:evenodd)
   pen.restore()
+  trace_loop(pen, points)
+  for width in [22.0, 16.0, 11.0, 7.0, 4.0] { stroke(pen, "rgb(124 34 0 / 0.11)", width) }
 }
 
 // Tiny bubbles that were caught in the syrup.

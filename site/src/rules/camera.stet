@@ -1,18 +1,13 @@
 // Which part of the picture shows on the canvas, and how large.
 import vectors { vec2 }
-import ./outline { Point }
+import ./outline { Point, bounds }
 
 // `size` is the canvas's, in CSS pixels, and `scale` is how many of those make one unit.
 pub data Camera { size: Point, center: Point, scale: F64 }
 
 // Shows all of the points, with a margin of that many units.
 pub fn Camera.showing(points: [Point], size: Point, margin: F64) -> Camera {
-  var low = vec2(0.0, 0.0), high = vec2(0.0, 0.0)
-  for point in points {
-    low = low.min(point)
-    high = high.max(point)
-  }
-
+  (low, high) = bounds(points)
   room = size / (high - low + 2.0 * margin)
   Camera { size, center: low.mix(high, 0.5), scale: min(room.x, room.y) }
 }

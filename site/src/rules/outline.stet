@@ -56,6 +56,18 @@ pub fn centered(points: [Point]) -> List<Point> {
   points.map(point => point - middle)
 }
 
+// The top left and bottom right corners of a box round the points.
+pub fn bounds(points: [Point]) -> (Point, Point) {
+  var low = points.first() else vec2(0.0, 0.0)
+  var high = low
+  for point in points {
+    low = low.min(point)
+    high = high.max(point)
+  }
+
+  (low, high)
+}
+
 // Rounds off an outline by cutting each corner in two.
 pub fn rounded(points: [Point]) -> List<Point> {
   var cut = List<Point>()

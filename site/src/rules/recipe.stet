@@ -43,7 +43,7 @@ table masters_text(animal: Animal) -> Text {
     + "-chill.67.7-chill.114.2"
   :goldfish => "snug.105.13-snug.119.19-slack.28.5-snug.82.12-chill.9.6-chill.90.4"
   :swan     => "tight.68.22-tight.74.6-slack.95.15-slack.115.13-chill.104.7-chill.116.3"
-  :rabbit   => "snug.71.12-snug.83.11-snug.48.50-slack.119.8-snug.36.7-chill.43.10-chill.26.8"
+  :rabbit   => "snug.71.12-snug.83.11-snug.48.50-slack.118.10-snug.36.7-chill.43.10-chill.26.8-chill.1.4"
   :elephant => "slack.34.13-slack.8.12-snug.51.16-slack.118.5-snug.34.57-chill.62.5"
   :giraffe  =>
     "snug.8.9-slack.18.7-snug.30.8-tight.41.10-tight.66.26-slack.74.5-snug.111.8" + "-chill.116.3"
