@@ -25,6 +25,7 @@ pub action blow(plan: Plan, by: Maker = :player) {
   restart if running
 
   hand.empty()
+  Window.scroll_into_view("stage")
   @maker = by
   @show = Show(plan)
   if Window.matches_media("(prefers-reduced-motion: reduce)") { advance(show_seconds) }

@@ -92,3 +92,8 @@ li.chosen {
 .segmented button[aria-pressed="true"] {
   background: #45406f;
 }
+
+p {
+  margin: 0.4rem 0.3rem;
+  font-size: 0.8rem;
+}

@@ -12,6 +12,9 @@ pub view MarkList() {
     <ol aria-label="Threads and cooled stretches">
       for index, mark in bench.plan.marks key index { <Row index={index} mark={mark}/> }
     </ol>
+    if bench.plan.marks.any(mark => mark.is_tie()) {
+      <p class="muted">"A tight thread makes a slim limb, and a slack one makes it plump."</p>
+    }
   </div>
 }
 

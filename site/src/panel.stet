@@ -1,7 +1,7 @@
 // The side panel, which has the tools before a breath and the verdict after it.
 import icons { Icon }
 import ./bench
-import ./breath
+import ./breath { Maker }
 import ./cupboard
 import ./rules/plan { Plan }
 import ./rules/recipe
@@ -20,6 +20,13 @@ fn press_main_button() {
 fn borrow(plan: Plan) {
   bench.adopt(plan)
   breath.put_down()
+  Window.focus("main")
+}
+
+// The button that was pressed is about to go, so the focus moves to the one that stays.
+fn watch(plan: Plan, maker: Maker) {
+  Window.focus("main")
+  breath.blow(plan, by: maker)
 }
 
 pub view Panel() {
@@ -38,7 +45,12 @@ pub view Panel() {
     }
 
     // This stays one button throughout, so that it keeps the focus.
-    <button class="primary main" aria-disabled={@is_swelling} on.click={press_main_button()}>
+    <button
+      id="main"
+      class="primary main"
+      aria-disabled={@is_swelling}
+      on.click={press_main_button()}
+    >
       if breath.show is none or @is_swelling {
         <Icon name={icons.wind}/>
         "Blow"
@@ -54,13 +66,13 @@ view Examples() {
   live animal = bench.plan.animal
 
   <div class="pair">
-    <button class="quiet" on.click={breath.blow(recipe.masters(@animal), by: :master)}>
+    <button class="quiet" on.click={watch(recipe.masters(@animal), :master)}>
       <Icon name={icons.eye}/>
       "Watch the master"
     </button>
     if cupboard.kept.best(@animal) is some(best)
         and recipe.parse(@animal, best.recipe) is some(plan) {
-      <button class="quiet" on.click={breath.blow(plan, by: :shelf)}>
+      <button class="quiet" on.click={watch(plan, :shelf)}>
         <Icon name={icons.star}/>
         "My best, {best.likeness}%"
       </button>

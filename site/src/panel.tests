@@ -9,7 +9,7 @@ test "watching the master changes neither the player's threads nor the shelf" {
   blow(tab, button: "Watch the master")
   expect likeness(tab) == ["81%"] and tab.is_visible("The old master's piece")
   expect tab.is_visible("A horse to be proud of") and tab.count(css(".verdict .won")) == 3
-  expect tab.count(css(".verdict .next")) == 0
+  expect tab.count(css(".verdict .next")) == 0 and tab.is_focused("Back to my threads")
   tab.click("Back to my threads")
   expect knots(tab) == [25, 35] and tab.count(css(".shelf .candy")) == 0
 }

@@ -94,6 +94,7 @@ pub view Stage() {
     on.pointermove={move(event)}
     on.pointerup={release(event)}
     on.pointercancel={interrupt(event)}
+    on.lostpointercapture={interrupt(event)}
     on.pointerleave={hand.hide_cursor()}
     on.mount={ResizeObserver(_ => measure(element)).observe(element)}
   ></canvas>

@@ -3,14 +3,18 @@
   flex: 1;
   flex-direction: column;
   align-items: center;
-  justify-content: center;
-  gap: 0.2rem;
+  justify-content: safe center;
+  gap: 0.4rem;
+  overflow-y: auto;
   text-align: center;
   animation: arrive 0.5s ease-out;
 }
 
-h2 {
+.verdict > * {
   margin: 0;
+}
+
+h2 {
   font-family: var(--font-heading);
   font-size: 1.6rem;
 }
@@ -43,7 +47,11 @@ figure {
   gap: 0.75rem;
   width: 100%;
   max-width: 22rem;
-  margin: 0.5rem 0 0;
+}
+
+svg {
+  width: 100%;
+  max-height: 22vh;
 }
 
 ul {

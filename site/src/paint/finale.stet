@@ -1,8 +1,9 @@
 // The breath and what follows it.
 import browser
+import math { tau }
 import vectors { vec2 }
 import ../rules/camera { Camera }
-import ../rules/outline { Point }
+import ../rules/outline { Point, inward_at }
 import ../rules/piece { Piece }
 import ../rules/show { Show }
 import ../rules/silhouette { silhouette_of }
@@ -32,7 +33,10 @@ pub fn paint(pen: Pen, first_camera: Camera, show: Show) {
   if show.piece is some(piece) { paint_stick(pen, piece.perch, show.mounting()) }
   paint_sugar(pen, show, points)
   pen.global_alpha = show.mounting()
-  if show.piece is some(piece) { paint_eye(pen, piece.eye) }
+  if show.piece is some(piece) {
+    paint_eye(pen, piece.eye)
+    paint_glints(pen, piece, show.seconds)
+  }
 }
 
 fn follow(first_camera: Camera, show: Show, points: [Point]) -> Camera {
@@ -82,4 +86,19 @@ fn paint_eye(pen: Pen, at: Point) {
   dot(pen, at, 8.5, "rgb(120 40 0 / 0.35)")
   dot(pen, at, 6.5, "#3b1404")
   dot(pen, at + vec2(-2.0, -2.4), 2.0, "#fff7e6")
+}
+
+// The piece twinkles once for each star that it won.
+fn paint_glints(pen: Pen, piece: Piece, seconds: F64) {
+  for star, bead in [79, 106, 52][..piece.stars()] {
+    at = piece.points[bead] + inward_at(piece.points, bead) * 9.0
+    reach = 20.0 + 7.0 * (3.0 * seconds + 2.0 * F64(star)).sin()
+    glow(pen, at, reach, "255 250 220", 0.7)
+    trace_line(pen, List.filled_by(8, ray => {
+      angle = F64(ray) * tau / 8.0
+      at + vec2(angle.cos(), angle.sin()) * if ray % 2 == 0 { reach } else { 2.6 }
+    }))
+
+    fill(pen, "white")
+  }
 }

@@ -1,11 +1,14 @@
 // The picture before the breath.
 import browser
+import vectors { vec2 }
+import ../rules/outline { Point }
+import ../rules/silhouette { silhouette_of }
 import ../rules/camera { Camera }
 import ../rules/grip { Grip }
 import ../rules/limp
 import ../rules/plan { Mark, Plan }
 import ../rules/ring { Bead }
-import ./brush { Pen, fill, look_through, stroke_dashed, trace_loop }
+import ./brush { Pen, fill, stroke, fill, look_through, stroke_dashed, trace_loop }
 import ../rules/sketch
 import ../rules/piece { Piece }
 import ./marks
@@ -25,7 +28,28 @@ pub data Tying {
 
 pub fn paint(pen: Pen, camera: Camera, tying: Tying) {
   night.paint(pen, camera.size, 0.0)
+  pen.save()
   look_through(pen, camera)
+  paint_work(pen, tying)
+  pen.restore()
+  silhouette = silhouette_of(tying.plan.animal).points
+  if not camera.shows(silhouette) { paint_inset(pen, camera.size.x, silhouette, tying) }
+}
+
+// A phone shows the loop close up, so the whole animal goes in a corner.
+fn paint_inset(pen: Pen, canvas_width: F64, silhouette: [Point], tying: Tying) {
+  size = vec2(118.0, 100.0)
+  pen.translate(canvas_width - size.x - 8.0, 8.0)
+  pen.begin_path()
+  pen.round_rect(0, 0, size.x, size.y, 10)
+  fill(pen, "#14132e")
+  stroke(pen, "#45406f", 1.0)
+  pen.clip()
+  look_through(pen, Camera.showing(silhouette, size, 30.0))
+  paint_work(pen, tying)
+}
+
+fn paint_work(pen: Pen, tying: Tying) {
   night.paint_silhouette(pen, tying.plan.animal)
   paint_guides(pen, tying)
   sugar.paint_limp(pen, limp.points)

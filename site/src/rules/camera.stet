@@ -19,6 +19,12 @@ pub fn Camera.for_tying(silhouette: [Point], size: Point) -> Camera {
   Camera { size, center: vec2(0.0, 0.0), scale: min(min(size.x / 390.0, size.y / 260.0), 1.0) }
 }
 
+pub fn Camera.shows(self, points: [Point]) -> Bool {
+  points
+    .map(point => @to_screen(point))
+    .all(pixel => 0.0 < pixel.x < @size.x and 0.0 < pixel.y < @size.y)
+}
+
 pub fn Camera.mix(self, other: Camera, share: F64) -> Camera {
   Camera {
     size: @size,

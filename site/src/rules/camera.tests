@@ -2,17 +2,11 @@ import ./animal { Animal }
 import ./limp
 import ./silhouette { silhouette_of }
 
-fn shows(camera: Camera, points: [Point]) -> Bool {
-  points.map(point => camera.to_screen(point)).all(pixel => {
-    0.0 < pixel.x < camera.size.x and 0.0 < pixel.y < camera.size.y
-  })
-}
-
 test "a laptop shows the whole animal, and a phone shows the loop large" {
   points = silhouette_of(each(Animal.all)).points
-  expect shows(Camera.for_tying(points, vec2(900.0, 560.0)), points)
+  expect Camera.for_tying(points, vec2(900.0, 560.0)).shows(points)
   phone = Camera.for_tying(points, vec2(360.0, 380.0))
-  expect shows(phone, limp.points) and phone.scale > 0.9
+  expect phone.shows(limp.points) and not phone.shows(points) and phone.scale > 0.9
 }
 
 test "a pixel and its place in the picture agree" {
