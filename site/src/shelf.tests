@@ -20,6 +20,15 @@ test "each animal keeps its own threads, through a reload too" {
   expect knots(tab) == [25, 35]
 }
 
+test "a redo is kept too" {
+  tab = open_stall()
+  drag_beads(tab, 25, 35)
+  tab.click("Undo")
+  tab.click("Redo")
+  tab.reload()
+  expect listed(tab) == ["Limb 6 o'clock"]
+}
+
 test "the shelf shows the best piece, and a worse one doesn't replace it" {
   tab = open_stall()
   tab.set_reduced_motion(true)

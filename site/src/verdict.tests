@@ -1,8 +1,11 @@
-import test_tabs { css, wait }
+import test_tabs { BrowserTab, css, wait }
 import vectors { vec2 }
 import ./helpers {
   blow, caption, drag_beads, likeness, listed, open_stall, paint_at, paint_of, stage,
 }
+import ./rules/outline { Point, area, bounds, center }
+import ./rules/plan { Plan }
+import ./rules/show { Show }
 
 with test_tabs
 
@@ -15,6 +18,43 @@ test "a loop with no ties blows into a ball, which wins nothing" {
 
   // The ball and the horse have the same area, so each misses as much as the other.
   expect tab.texts(css(".verdict li")) == ["47% matches", "26% spills over", "27% is unfilled"]
+}
+
+fn drawn(tab: BrowserTab, class: Str) -> List<Point> {
+  path = tab.attribute(css(".verdict path.{class}"), "d") else panic("there's no such path")
+  path[1..path.size - 1].split('L').list().map(pair => {
+    [x, y] = pair.words().list().filter_map(word => word.to_float()) else panic("not a point")
+    vec2(x, y)
+  })
+}
+
+test "the comparison draws the ball over the horse, at one scale and with one center" {
+  tab = open_stall()
+  tab.set_reduced_motion(true)
+  tab.click("Blow")
+  (ball, horse) = (drawn(tab, "spilled"), drawn(tab, "unfilled"))
+  expect drawn(tab, "shared") == ball
+  expect (area(ball) / area(horse)).is_near(1.0, 0.02)
+  expect (center(ball) - center(horse)).length() < 0.2
+
+  // The horse's head stands well above the ball.
+  expect bounds(horse).0.y < bounds(ball).0.y - 10.0
+}
+
+// How many of some places just above the horse's back are amber. A ball's outline passes there.
+fn dashes_over_back(tab: BrowserTab) -> Int {
+  var ball = Show(Plan(:horse))
+  ball.skip_to_end()
+  ball.points()[86..98].count(point => paint_at(tab, point) == :amber)
+}
+
+test "the last try is drawn in dashes where it was blown" {
+  tab = open_stall()
+  tab.set_reduced_motion(true)
+  expect dashes_over_back(tab) == 0
+  tab.click("Blow")
+  tab.click("Back to my threads")
+  expect dashes_over_back(tab) >= 3
 }
 
 test "a tie under the belly blows out a leg, and the piece ends up on a stick" {
