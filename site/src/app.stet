@@ -4,8 +4,8 @@ import widgets/toasts { ToastList }
 import ./caption { Caption }
 import ./keys
 import ./panel { Panel }
-import ./shelf { Shelf }
 import ./sharing
+import ./shelf { Shelf }
 import ./stage { Stage }
 
 // The page works from any folder of a site.

@@ -1,9 +1,9 @@
 // Blowing a plan, and playing the show that follows.
+import ./cupboard
 import ./hand
 import ./rules/piece { Piece }
 import ./rules/plan { Plan }
 import ./rules/show { Show, show_seconds }
-import ./cupboard
 
 // Whose plan is being blown. Only a new piece of the player's own can go on the shelf.
 pub table Maker | byline: Str {

@@ -1,7 +1,7 @@
 // The line under the loop, which says what to do next or what went wrong.
 import ./bench
-import ./hand
 import ./breath
+import ./hand
 
 live advice = if breath.show is some(show) {
   show.piece.map(piece => "It's {piece.likeness()}% alike.") else "Blowing."

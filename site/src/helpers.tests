@@ -3,8 +3,8 @@ import vectors { vec2 }
 import ./rules/animal { Animal }
 import ./rules/camera { Camera }
 import ./rules/limp
-import ./rules/ring { Bead }
 import ./rules/outline { Point, inward_at }
+import ./rules/ring { Bead }
 import ./rules/silhouette { silhouette_of }
 
 pub const stage = css("#stage")

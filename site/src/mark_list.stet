@@ -1,10 +1,10 @@
 // The list of ties and cooled stretches, numbered as their tags are.
 import icons { Icon }
-import ./rules/ring { Stretch }
 import ./bench
 import ./hand
 import ./rules/lie { hour_of }
 import ./rules/plan { Mark, Pull }
+import ./rules/ring { Stretch }
 
 pub view MarkList() {
   <div class="marks" tabindex="-1">

@@ -2,11 +2,11 @@
 import ./bench
 import ./breath
 import ./cupboard
-import ./verdict { Stars }
-import ./rules/piece { stars_for }
 import ./figure { framing, path_of }
 import ./rules/animal { Animal }
+import ./rules/piece { stars_for }
 import ./rules/silhouette { silhouette_of }
+import ./verdict { Stars }
 
 fn choose(animal: Animal) {
   if animal == bench.plan.animal { breath.put_down() } else { breath.clear_away() }

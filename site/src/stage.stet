@@ -1,15 +1,15 @@
 // The canvas, which is painted again whenever what it shows has changed.
 import browser
 import vectors { vec2 }
-import ./rules/outline { Point }
 import ./bench
-import ./hand
 import ./breath
+import ./hand
 import ./keys
 import ./paint/brush
 import ./paint/finale
 import ./paint/tying { Tying }
 import ./rules/camera { Camera }
+import ./rules/outline { Point }
 import ./rules/recipe
 import ./rules/silhouette { silhouette_of }
 

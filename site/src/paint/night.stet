@@ -3,10 +3,10 @@ import browser
 import math { tau }
 import random
 import vectors { vec2 }
-import ../rules/outline { Point }
-import ./brush { Pen, dot, fill, glow, stroke, trace_line, trace_loop }
 import ../rules/animal { Animal }
+import ../rules/outline { Point }
 import ../rules/silhouette { silhouette_of }
+import ./brush { Pen, dot, fill, glow, stroke, trace_line, trace_loop }
 
 // The market is painted in the canvas's own pixels. Its lamps are low while the player works, and
 // `brightness` brings them up, from 0 to 1.
@@ -32,7 +32,7 @@ fn paint_far_lights(pen: Pen, size: Point, brightness: F64) {
   }
 }
 
-// A string of them hangs across the top right corner, which every animal leaves empty.
+// A string of them hangs across the top right corner, away from the animals' heads.
 fn paint_lanterns(pen: Pen, size: Point, brightness: F64) {
   trace_line(pen, List.filled_by(21, step => on_string(size, F64(step) / 20.0)))
   stroke(pen, "rgb(255 200 160 / {0.25 * brightness})", 1.0)

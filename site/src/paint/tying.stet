@@ -1,16 +1,16 @@
 // The picture before the breath.
 import browser
 import vectors { vec2 }
-import ../rules/outline { Point }
-import ../rules/silhouette { silhouette_of }
 import ../rules/camera { Camera }
 import ../rules/grip { Grip }
 import ../rules/limp
+import ../rules/outline { Point }
+import ../rules/piece { Piece }
 import ../rules/plan { Mark, Plan }
 import ../rules/ring { Bead }
-import ./brush { Pen, fill, stroke, fill, look_through, stroke_dashed, trace_loop }
+import ../rules/silhouette { silhouette_of }
 import ../rules/sketch
-import ../rules/piece { Piece }
+import ./brush { Pen, fill, fill, look_through, stroke, stroke_dashed, trace_loop }
 import ./marks
 import ./night
 import ./sugar
