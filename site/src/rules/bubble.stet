@@ -33,6 +33,8 @@ pub type Bubble {
 }
 
 pub fn Bubble.new(plan: Plan, air: F64) -> Bubble {
+  claim result.anatomy.ties.size == plan.marks.count(mark => mark.is_tie())
+
   Bubble {
     anatomy: Anatomy.of(plan),
     skin: Skin.limp(),
