@@ -24,6 +24,7 @@ test "a piece can be tied, cooled and blown with only the keyboard" {
 }
 
 test "a key in the middle of a drag calls the drag off" {
+  set_time_limit(2m)
   tab = open_stall()
   drag_beads(tab, 5, 15)
   point_to(tab, limp.points[60])

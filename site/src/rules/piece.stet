@@ -12,7 +12,7 @@ import ./silhouette { silhouette_of }
 // `perch` is where the tip of the stick goes.
 pub data Piece { plan: Plan, points: List<Point>, overlap: Overlap, eye: Point, perch: Point }
 
-// One breath holds just as much air as the animal does.
+// The body swells until the piece is as large as the animal, if the limbs leave it any air.
 pub fn start_bubble(plan: Plan) -> Bubble { Bubble(plan, silhouette_of(plan.animal).area()) }
 
 pub fn centered_skin(bubble: Bubble) -> List<Point> {
