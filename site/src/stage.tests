@@ -45,6 +45,14 @@ test "a thread that's too short, or tied twice, is refused with a reason" {
   expect supplies(tab)[0] == "6 of 7 left"
 }
 
+test "dragging across the middle and back again spends only one thread" {
+  tab = open_stall()
+  drag_beads(tab, 30, 90)
+  drag_beads(tab, 90, 30)
+  expect caption(tab) == "You've already done that very stretch."
+  expect supplies(tab)[0] == "6 of 7 left"
+}
+
 test "a swan has no fifth thread" {
   tab = open_stall()
   tab.click("Swan")

@@ -35,7 +35,11 @@ pub fn mark_on(stretch: Stretch, kind: Kind) -> Mark? {
   if kind.can_span(stretch.span) { Mark { kind, stretch } } else { none }
 }
 
-pub fn Mark.is_tie(self) -> Bool { @kind is :tie(_) }
+pub fn Mark.is_tie(self) -> Bool {
+  claim result != @is_chill()
+
+  @kind is :tie(_)
+}
 
 pub fn Mark.is_chill(self) -> Bool { @kind is :chill }
 
@@ -43,31 +47,53 @@ pub fn Mark.is_limb(self) -> Bool { @is_tie() and @stretch.span <= widest_limb }
 
 pub type Refusal = out_of_ties | out_of_chills | already_there
 
+// Two ties between the same two beads, whichever way they were drawn, or one stretch cooled twice.
+spec fn are_twins(a: Mark, b: Mark) -> Bool {
+  (first, second) = (a.stretch, b.stretch)
+  (a.kind is :chill) == (b.kind is :chill)
+    and ((first.start == second.start and first.end() == second.end())
+      or (first.start == second.end() and first.end() == second.start))
+}
+
 // Other files can't write these fields, so no page code can go over an allowance.
 pub type Plan { pub readonly animal: Animal, pub readonly marks: List<Mark> }
   claim @marks.count(mark => mark.is_tie()) <= @animal.ties_allowed
   claim @marks.count(mark => mark.is_chill()) <= chills_allowed
+  claim every later in 0..@marks.size {
+    every earlier in 0..later { not are_twins(@marks[earlier], @marks[later]) }
+  }
 
 pub fn Plan.new(animal: Animal) -> Plan { Plan { animal, marks: [] } }
 
-pub fn Plan.ties_left(self) -> Int { @animal.ties_allowed - @marks.count(mark => mark.is_tie()) }
+pub fn Plan.ties_left(self) -> Int {
+  claim result + @marks.count(mark => mark.is_tie()) == @animal.ties_allowed
 
-pub fn Plan.chills_left(self) -> Int { chills_allowed - @marks.count(mark => mark.is_chill()) }
+  @animal.ties_allowed - @marks.count(mark => mark.is_tie())
+}
+
+pub fn Plan.chills_left(self) -> Int {
+  claim result + @marks.count(mark => mark.is_chill()) == chills_allowed
+
+  chills_allowed - @marks.count(mark => mark.is_chill())
+}
 
 pub fn Plan.add(edit self, mark: Mark) {
   spec has_room = if mark.is_tie() { old @ties_left() > 0 } else { old @chills_left() > 0 }
-  claim succeeds == (has_room and not old @has_twin_of(mark))
+  claim succeeds == (has_room and every other in old @marks { not are_twins(other, mark) })
   claim if fails { identical(self, old self) } else { @marks == old @marks + [mark] }
   claim @animal == old @animal
 
   if mark.is_tie() and @ties_left() == 0 { fail Refusal.out_of_ties }
   if mark.is_chill() and @chills_left() == 0 { fail Refusal.out_of_chills }
-  if @has_twin_of(mark) { fail Refusal.already_there }
+  if @find_twin(mark) is not none { fail Refusal.already_there }
   @marks.push(mark)
 }
 
-fn Plan.has_twin_of(self, mark: Mark) -> Bool {
-  @marks.any(other => other.stretch == mark.stretch and other.is_tie() == mark.is_tie())
+// The position of the mark that's of the same sort as this one, and has the same two ends.
+pub fn Plan.find_twin(self, mark: Mark) -> Size? {
+  @marks.find_where(other => {
+    other.stretch.sorted_ends() == mark.stretch.sorted_ends() and other.is_tie() == mark.is_tie()
+  })
 }
 
 pub fn Plan.remove(edit self, index: Size) {
@@ -81,7 +107,7 @@ pub fn Plan.move(edit self, index: Size, stretch: Stretch) {
   require index < @marks.size
 
   moved = mark_on(stretch, @marks[index].kind) else return
-  if not @has_twin_of(moved) { @marks[index] = moved }
+  if (@find_twin(moved) else index) == index { @marks[index] = moved }
 }
 
 // Does nothing unless that mark is a tie.

@@ -26,6 +26,22 @@ test "the same two beads can't be tied twice, but a tied stretch can be cooled" 
   expect plan.marks == [tie(5, 8), chill(5, 8), tie(6, 8)]
 }
 
+test "two opposite beads can't be tied twice, by drawing the other way or by moving a tie" {
+  var plan = Plan(:horse)
+  plan.add(tie(30, 60))
+  expect plan.add(tie(90, 60)) fails Refusal.already_there
+  plan.add(tie(89, 60))
+  plan.move(1, Stretch { start: 90, span: 60 })
+  expect plan.marks == [tie(30, 60), tie(89, 60)]
+}
+
+test "a tie that's slid half way round isn't its own twin" {
+  var plan = Plan(:horse)
+  plan.add(tie(30, 60))
+  plan.move(0, Stretch { start: 90, span: 60 })
+  expect plan.marks == [tie(90, 60)]
+}
+
 test "a mark isn't moved to a stretch that it can't span" {
   var plan = Plan(:horse)
   plan.add(tie(5, 8))

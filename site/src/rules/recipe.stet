@@ -1,7 +1,7 @@
 // A plan as a line of text, such as "snug.10.12-chill.11.3", to save or to put in a link. Each mark
 // is its kind, its first bead and its span.
 import ./animal { Animal }
-import ./plan { Kind, Mark, Plan, Pull, mark_on }
+import ./plan { Kind, Mark, Plan, Pull, Refusal, mark_on }
 import ./ring { Bead, Span, Stretch }
 
 pub fn write(plan: Plan) -> Text { plan.marks.map(write_mark).join("-") }
@@ -20,10 +20,22 @@ pub fn parse(animal: Animal, text: Str) -> Plan? {
   var parsed = Plan(animal)
   if text.is_empty() { return parsed }
   for part in text.split('-') {
-    parsed.add(try parse_mark(part)) catch _ { return none }
+    add_written(edit parsed, try parse_mark(part)) catch _ { return none }
   }
 
   parsed
+}
+
+// Two opposite beads could once be tied twice, by drawing a thread each way. So that such a save or
+// link still opens, the two become one, with the pull of the tighter.
+fn add_written(edit parsed: Plan, mark: Mark) {
+  twin = parsed.find_twin(mark) else return parsed.add(mark)
+  if parsed.marks[twin].stretch == mark.stretch { fail Refusal.already_there }
+  if mark.kind is :tie(pull)
+      and parsed.marks[twin].kind is :tie(first)
+      and pull.length < first.length {
+    parsed.set_pull(twin, pull)
+  }
 }
 
 fn parse_mark(text: Str) -> Mark? {

@@ -23,6 +23,13 @@ test "a link can't smuggle in an extra tie" {
   expect parse(:swan, four + "-snug.80.9") is none
 }
 
+test "an old recipe that tied two opposite beads twice keeps the tighter thread" {
+  expect parse(:horse, "snug.30.60-chill.1.4-tight.90.60")?.marks
+    == [tie(30, 60, pull: :tight), chill(1, 4)]
+  expect parse(:horse, "snug.30.60-slack.90.60")?.marks == [tie(30, 60)]
+  expect parse(:horse, "snug.30.60-snug.30.60") is none
+}
+
 test "damaged text is refused" {
   text = each("x", "snug.1", "snug.120.9", "snug.1.61", "snug.1.4", "chill.1.11", "wet.1.9", "-")
   expect parse(:horse, text) is none

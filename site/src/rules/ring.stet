@@ -35,6 +35,9 @@ pub fn Stretch.end(self) -> Bead { bead_after(@start, @span) }
 
 pub fn Stretch.ends(self) -> List<Bead> { [@start, @end()] }
 
+// Its two ends, with the lower number first. Half of the loop has the same ends as the other half.
+pub fn Stretch.sorted_ends(self) -> (Bead, Bead) { (min(@start, @end()), max(@start, @end())) }
+
 pub fn Stretch.middle(self) -> Bead { bead_after(@start, @span / 2) }
 
 pub fn Stretch.slid(self, steps: Int) -> Stretch {
