@@ -35,11 +35,16 @@ pub fn Anatomy.of(plan: Plan) -> Anatomy {
   claim result.ties.size == plan.animal.ties_allowed - plan.ties_left()
   claim result.ties.size <= plan.animal.ties_allowed
 
-  limbs = plan.marks.filter(mark => mark.is_limb())
-  chills = plan.marks.filter(mark => mark.is_chill()).map(mark => mark.stretch)
+  of_marks(plan.sorted_marks())
+}
+
+// Threads are pulled one after another, so the order of these marks affects the piece.
+fn of_marks(marks: [Mark]) -> Anatomy {
+  limbs = marks.filter(mark => mark.is_limb())
+  chills = marks.filter(mark => mark.is_chill()).map(mark => mark.stretch)
   beads = List.filled_by(bead_count, bead => Bead(bead))
   Anatomy {
-    ties: plan.marks.filter(mark => mark.is_tie()).map(tie_of),
+    ties: marks.filter(mark => mark.is_tie()).map(tie_of),
     hoops: limbs.flat_map(limb => hoops_of(limb, limbs)),
     edges: beads.map(edge => sugar_at(edge, limbs, chills)),
     trunk: beads.filter(bead => not limbs.any(limb => limb.stretch.surrounds(bead))),

@@ -3,7 +3,7 @@ import ./anatomy { Anatomy }
 import ./forces { Contact }
 import ./limp
 import ./outline { Corner, Point, area }
-import ./plan { Plan }
+import ./plan { Plan, have_same_marks, same_marks_sort_alike }
 import ./ring { Stretch, bead_count }
 import ./skin { Skin }
 import ./thread { Thread }
@@ -44,6 +44,15 @@ pub fn Bubble.new(plan: Plan, air: F64) -> Bubble {
     points: limp.points,
     earlier_points: limp.points,
   }
+}
+
+// The same marks set up the same bubble, in whatever order or direction they were drawn. A breath
+// reads nothing but its bubble, so they blow the same piece.
+pub proof fn order_never_counts(plan: Plan, other: Plan, air: F64) {
+  require have_same_marks(plan, other)
+  claim if Bubble(plan, air) returns bubble { identical(Bubble(other, air), bubble) }
+
+  same_marks_sort_alike(plan, other)
 }
 
 pub fn Bubble.is_set(self) -> Bool { @frame >= breath_frames }

@@ -1,3 +1,4 @@
+import ./helpers { chill, plan_of, tie }
 import ./outline { area }
 import ./recipe
 
@@ -11,6 +12,19 @@ test "a plain ball earns no star, and the master's recipe earns three" {
   animal = each(Animal.all)
   expect blow(Plan(animal)).stars() == 0
   expect blow(recipe.masters(animal)).stars() == 3
+}
+
+test "the order in which the marks were made doesn't change the piece" {
+  marks = "snug.55.16-slack.97.6-tight.55.7-slack.61.40-snug.19.60-snug.115.9-tight.6.5"
+  plan = recipe.parse(:horse, marks) else panic("not a plan")
+  (forward, backward) = (blow(plan), blow(plan_of(plan.marks.reversed())))
+  expect backward.points == forward.points and backward.overlap == forward.overlap
+}
+
+test "nor does the way that a waist was drawn" {
+  others = [tie(50, 50, pull: :tight), tie(80, 20), chill(28, 5), chill(31, 9)]
+  expect blow(plan_of(others + [tie(30, 60)])).points
+    == blow(plan_of([tie(90, 60)] + others.reversed())).points
 }
 
 test "the cells that are counted add up to the two shapes' areas" {

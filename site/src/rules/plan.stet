@@ -1,6 +1,6 @@
 // What the player does to the limp loop before blowing: the ties, and the stretches to cool.
 import ./animal { Animal }
-import ./ring { Stretch }
+import ./ring { Stretch, bead_count, half_way }
 
 pub const chills_allowed = 3
 
@@ -75,6 +75,46 @@ pub fn Plan.chills_left(self) -> Int {
   claim result + @marks.count(mark => mark.is_chill()) == chills_allowed
 
   chills_allowed - @marks.count(mark => mark.is_chill())
+}
+
+// The marks in an order that depends only on where they are, and not on how they were made.
+pub fn Plan.sorted_marks(self) -> List<Mark> {
+  claim is_permutation(result, @marks.map(mark => mark.drawn_forward()))
+
+  @marks.map(mark => mark.drawn_forward()).sorted_by(rank)
+}
+
+pub spec fn have_same_marks(plan: Plan, other: Plan) -> Bool {
+  is_permutation(
+    plan.marks.map(mark => mark.drawn_forward()),
+    other.marks.map(mark => mark.drawn_forward()),
+  )
+}
+
+pub proof fn same_marks_sort_alike(plan: Plan, other: Plan) {
+  require have_same_marks(plan, other)
+  claim identical(plan.sorted_marks(), other.sorted_marks())
+
+  permutation_sorted(plan.sorted_marks(), other.sorted_marks(), (a, b) => rank(a) < rank(b))
+}
+
+// Only a tie between two opposite beads can run either way. This starts it from the lower one.
+pub fn Mark.drawn_forward(self) -> Mark {
+  spec ends = @stretch.sorted_ends()
+  claim result.kind == @kind and result.stretch == Stretch.between(ends.0, ends.1)
+
+  if @stretch.span < half_way { return self }
+  Mark { kind: @kind, stretch: Stretch { start: @stretch.start % half_way, span: half_way } }
+}
+
+// No two different marks have the same rank.
+fn rank(mark: Mark) -> Int {
+  kind = match mark.kind {
+    :tie(pull) => 1 + Int(pull)
+    :chill => 0
+  }
+
+  (mark.stretch.start * bead_count + mark.stretch.span) * (1 + Pull.all.size) + kind
 }
 
 pub fn Plan.add(edit self, mark: Mark) {

@@ -1,7 +1,7 @@
 // Places on the loop of sugar. The loop is a ring of beads, numbered clockwise from its right end.
 
 pub const bead_count = 120
-const half_way = bead_count / 2
+pub const half_way = bead_count / 2
 
 pub type Bead = Int where 0 <= it < bead_count
 pub type Span = Int where 0 <= it <= half_way
