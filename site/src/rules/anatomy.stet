@@ -24,6 +24,7 @@ pub data Anatomy {
   // front or back, so these stand in for them. They're part of the sugar, and like ties they only
   // pull.
   hoops: List<Cinch>,
+  // Each unbroken run of cold sugar. Cooled stretches that overlap or touch have set into one.
   chills: List<Stretch>,
   // What each edge is made of.
   edges: List<Sugar>,
@@ -43,12 +44,13 @@ fn of_marks(marks: [Mark]) -> Anatomy {
   limbs = marks.filter(mark => mark.is_limb())
   chills = marks.filter(mark => mark.is_chill()).map(mark => mark.stretch)
   beads = List.filled_by(bead_count, bead => Bead(bead))
+  edges = beads.map(edge => sugar_at(edge, limbs, chills))
   Anatomy {
     ties: marks.filter(mark => mark.is_tie()).map(tie_of),
     hoops: limbs.flat_map(limb => hoops_of(limb, limbs)),
-    edges: beads.map(edge => sugar_at(edge, limbs, chills)),
     trunk: beads.filter(bead => not limbs.any(limb => limb.stretch.surrounds(bead))),
-    chills,
+    chills: beads.filter_map(bead => cold_run_from(bead, edges)),
+    edges,
   }
 }
 
@@ -62,6 +64,14 @@ fn tie_of(mark: Mark) -> Cinch {
 fn sugar_at(edge: Bead, limbs: [Mark], chills: [Stretch]) -> Sugar {
   if chills.any(chill => chill.has_edge(edge)) { return :cold }
   if limbs.any(limb => limb.stretch.has_edge(edge)) { :pinched } else { :free }
+}
+
+// This is none unless a run of cold sugar begins at that bead.
+fn cold_run_from(start: Bead, edges: [Sugar]) -> Stretch? {
+  if edges[start] != :cold or edges[bead_after(start, -1)] == :cold { return none }
+  var span = 1
+  while edges[bead_after(start, span)] == :cold { span += 1 }
+  Stretch { start, span }
 }
 
 // Pairs the limb's beads from its root to its tip. A smaller limb that grows out of this one, such

@@ -12,6 +12,13 @@ test "a short tie pinches off the edges between its ends, unless they're cooled"
   expect hoop_ends(anatomy) == [(11, 15), (12, 14)]
 }
 
+test "cooled stretches that overlap or touch set into one, even where the numbers start again" {
+  expect Anatomy.of(plan_of([chill(116, 6), chill(0, 4), chill(4, 3)])).chills
+    == [Stretch { start: 116, span: 11 }]
+  expect Anatomy.of(plan_of([chill(15, 2), chill(10, 4), chill(11, 2)])).chills
+    == [Stretch { start: 10, span: 4 }, Stretch { start: 15, span: 2 }]
+}
+
 test "a tie across the middle is only a thread" {
   anatomy = Anatomy.of(plan_of([tie(30, 60, pull: :tight)]))
   expect anatomy.hoops.is_empty() and anatomy.edges.all(sugar => sugar == :free)

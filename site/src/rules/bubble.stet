@@ -115,14 +115,16 @@ fn Bubble.step(edit self, lengths: [F64], threads: [Thread], contacts: [Contact]
   forces.remember_shape(edit @points, @earlier_points, @anatomy.trunk, lengths)
   forces.keep_lengths(edit @points, lengths)
   for thread in threads { thread.pull(edit @points) }
-  for chill in @anatomy.chills { forces.keep_stiff(edit @points, chill) }
   for contact in contacts { contact.keep_apart(edit @points) }
+
+  // This comes last, so that nothing bends the cold sugar afterward.
+  for chill in @anatomy.chills { forces.keep_stiff(edit @points, chill) }
 }
 
 // A bead whose move the skin refuses is put back, and loses its speed.
 fn Bubble.move_skin(edit self) {
   proposed = @points.map(Corner.near)
-  @skin.move_toward(proposed)
+  @skin.move_toward(proposed, @anatomy.chills)
   for bead, corner in @skin.corners {
     if corner != proposed[bead] {
       @points[bead] = corner.point()

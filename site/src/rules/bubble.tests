@@ -1,5 +1,7 @@
-import ./helpers { chill, plan_of, tie }
+import ./helpers { chill, crowded_plan, plan_of, tie }
+import ./piece { start_bubble }
 import ./plan { Mark, Pull }
+import ./recipe
 import ./ring { Bead }
 
 const breath = 110_000.0
@@ -42,6 +44,49 @@ test "a cooled stretch keeps its length and its curve" {
   for (a, b) in [(55, 65), (55, 60), (60, 65), (57, 58)] {
     expect distance(points, a, b).is_near(distance(limp.points, a, b), 0.2)
   }
+}
+
+// The most that the gap between any two beads of a cooled stretch differs from its limp length, in
+// any frame of the breath.
+fn worst_bend(plan: Plan) -> F64 {
+  var bubble = start_bubble(plan), worst = 0.0
+  while not bubble.is_set() {
+    bubble.advance()
+    points = bubble.skin.corners.map(corner => corner.point())
+    for mark in plan.marks.filter(mark => mark.is_chill()) {
+      beads = mark.stretch.beads()
+      for a in beads {
+        for b in beads {
+          worst = max(worst, (distance(points, a, b) - distance(limp.points, a, b)).abs())
+        }
+      }
+    }
+  }
+
+  worst
+}
+
+// Rounding two beads to the skin's grid can change their gap by 0.09.
+const rounding = 0.1
+
+test "cold sugar keeps its shape where the skin is jammed, or two cooled stretches meet" {
+  set_time_limit(2m)
+  text = each(
+    "tight.22.11-chill.56.9-tight.22.8-tight.88.29-snug.43.8-snug.65.17-chill.87.10-snug.101.28"
+      + "-tight.51.17",
+    "tight.45.14-slack.53.20-slack.20.6-slack.44.56-slack.104.44-snug.84.22-slack.113.37-chill.59.3",
+    "tight.55.12-tight.34.27-slack.22.21-chill.58.9-chill.50.10",
+    "slack.10.10-chill.86.8-chill.64.4-chill.94.9",
+    "tight.68.5-chill.68.7",
+  )
+
+  expect worst_bend(recipe.parse(:giraffe, text) else panic("not a plan")) < rounding
+}
+
+// Plans that are generated mark by mark are mostly too bare to jam, so these use every allowance.
+test "cold sugar keeps its shape in any crowded plan" (seed: u16) {
+  set_time_limit(2m)
+  expect worst_bend(crowded_plan(seed)) < rounding
 }
 
 test "cooling one side of a limb bends it to that side" {

@@ -2,7 +2,7 @@
 // should go next, and this file decides.
 import ./limp
 import ./outline { Corner, lines_meet, next_index }
-import ./ring { Bead, bead_count }
+import ./ring { Bead, Stretch, bead_count }
 
 // Each bead is joined to the next, and the last to the first, so there's no way to write a gap.
 // Since no edge meets another, the loop can't be pinched in two or knotted either.
@@ -49,20 +49,44 @@ pub fn Skin.limp() -> Skin {
 }
 
 // Moves each bead to its proposed place, apart from those that would tangle the loop, which stay.
-pub fn Skin.move_toward(edit self, proposed: [Corner]) {
+// A stiff stretch moves as a whole or not at all, since holding back a part of it would bend it.
+pub fn Skin.move_toward(edit self, proposed: [Corner], stiff: [Stretch]) {
   require proposed.size == bead_count
   claim if is_one_loop(proposed) { @corners == proposed }
   claim every bead in 0..bead_count {
     @corners[bead] == proposed[bead] or @corners[bead] == old @corners[bead]
   }
 
-  // Two edges didn't clash where they were, so each round takes back at least one more move.
+  claim every stretch in stiff {
+    agree_along(stretch, @corners, proposed) or agree_along(stretch, @corners, old @corners)
+  }
+
+  // Nothing was wrong where the beads were, so each round takes back at least one more move.
   var next: List<Corner> = proposed
-  while find_clash(next) is some((earlier, later)) {
-    for bead in [earlier, next_index(earlier, bead_count), later, next_index(later, bead_count)] {
-      next[bead] = @corners[bead]
-    }
+  while @beads_to_hold(next, proposed, stiff) is some(beads) {
+    for bead in beads { next[bead] = @corners[bead] }
   }
 
   @corners = next
+}
+
+// The beads of a stiff stretch that has moved only in part, or else the ends of two edges that
+// clash.
+fn Skin.beads_to_hold(self, next: [Corner], proposed: [Corner], stiff: [Stretch]) -> List<Bead>? {
+  require next.size == bead_count, proposed.size == bead_count
+
+  for stretch in stiff {
+    if not agree_along(stretch, next, proposed) and not agree_along(stretch, next, @corners) {
+      return stretch.beads()
+    }
+  }
+
+  (earlier, later) = try find_clash(next)
+  [earlier, next_index(earlier, bead_count), later, next_index(later, bead_count)]
+}
+
+fn agree_along(stretch: Stretch, a: [Corner], b: [Corner]) -> Bool {
+  require a.size == bead_count, b.size == bead_count
+
+  stretch.beads().all(bead => a[bead] == b[bead])
 }
