@@ -112,22 +112,3 @@ pub fn share_along(from: Point, to: Point, point: Point) -> F64 {
   line = to - from
   (line.dot(point - from) / max(line.length_squared(), 1e-9)).clamp(0.0, 1.0)
 }
-
-// Whether the line from a to b crosses or touches the line from c to d.
-pub fn lines_meet(a: Corner, b: Corner, c: Corner, d: Corner) -> Bool {
-  ranges_meet(a.x, b.x, c.x, d.x)
-    and ranges_meet(a.y, b.y, c.y, d.y)
-    and straddle(side(a, b, c), side(a, b, d))
-    and straddle(side(c, d, a), side(c, d, b))
-}
-
-fn ranges_meet(a: Int, b: Int, c: Int, d: Int) -> Bool {
-  min(a, b) <= max(c, d) and min(c, d) <= max(a, b)
-}
-
-// Its sign says which side of the line a corner is on, and it's 0 for one that's on the line.
-fn side(from: Corner, to: Corner, corner: Corner) -> Int {
-  (to.x - from.x) * (corner.y - from.y) - (to.y - from.y) * (corner.x - from.x)
-}
-
-fn straddle(a: Int, b: Int) -> Bool { min(a, b) <= 0 <= max(a, b) }

@@ -1,7 +1,8 @@
 // The skin of the bubble, which is always one closed loop. The physics only proposes where it
 // should go next, and this file decides.
 import ./limp
-import ./outline { Corner, lines_meet, next_index }
+import ./lines { lines_meet, share_a_point }
+import ./outline { Corner, next_index }
 import ./ring { Bead, Stretch, bead_count }
 
 // Each bead is joined to the next, and the last to the first, so there's no way to write a gap.
@@ -10,15 +11,26 @@ pub type Skin { pub readonly corners: List<Corner> }
   claim @corners.size == bead_count
   claim is_one_loop(@corners)
 
+// No two edges have a point in common, unless they're neighbors.
 spec fn is_one_loop(corners: [Corner]) -> Bool {
   every later in 0..corners.size {
-    every earlier in 0..later { not edges_clash(corners, earlier, later) }
+    every earlier in 0..later { not are_touching(corners, earlier, later) }
   }
+}
+
+spec fn are_touching(corners: [Corner], earlier: Int, later: Int) -> Bool {
+  require 0 <= earlier < later < corners.size
+
+  last = corners.size - 1
+  end = if later == last { corners[0] } else { corners[later + 1] }
+  1 < later - earlier < last
+    and share_a_point(corners[earlier], corners[earlier + 1], corners[later], end)
 }
 
 // Neighbors share a bead. Any other two edges clash if they so much as touch.
 fn edges_clash(corners: [Corner], earlier: Size, later: Size) -> Bool {
   require earlier < later < corners.size
+  claim result == are_touching(corners, earlier, later)
 
   after_earlier = next_index(earlier, corners.size)
   after_later = next_index(later, corners.size)
