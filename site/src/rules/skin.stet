@@ -41,6 +41,9 @@ fn edges_clash(corners: [Corner], earlier: Size, later: Size) -> Bool {
 
 fn find_clash(corners: [Corner]) -> (Size, Size)? {
   claim (result is none) == is_one_loop(corners)
+  claim if result is some((earlier, later)) {
+    earlier < later < corners.size and are_touching(corners, earlier, later)
+  }
 
   for later in 0..corners.size {
     for earlier in 0..later {
@@ -64,6 +67,8 @@ pub fn Skin.limp() -> Skin {
 // A stiff stretch moves as a whole or not at all, since holding back a part of it would bend it.
 pub fn Skin.move_toward(edit self, proposed: [Corner], stiff: [Stretch]) {
   require proposed.size == bead_count
+  claim terminates
+  claim never panics
   claim if is_one_loop(proposed) { @corners == proposed }
   claim every bead in 0..bead_count {
     @corners[bead] == proposed[bead] or @corners[bead] == old @corners[bead]
@@ -76,7 +81,19 @@ pub fn Skin.move_toward(edit self, proposed: [Corner], stiff: [Stretch]) {
   // Nothing was wrong where the beads were, so each round takes back at least one more move.
   var next: List<Corner> = proposed
   while @beads_to_hold(next, proposed, stiff) is some(beads) {
-    for bead in beads { next[bead] = @corners[bead] }
+    decreases moved_count(next, @corners, bead_count)
+
+    spec before = next
+    for at, bead in beads {
+      invariant next.size == bead_count
+      invariant every other in 0..bead_count {
+        next[other] == if beads[..at].has(other) { @corners[other] } else { before[other] }
+      }
+
+      next[bead] = @corners[bead]
+    }
+
+    proof fewer_moved(before, next, @corners, bead_count)
   }
 
   @corners = next
@@ -86,6 +103,9 @@ pub fn Skin.move_toward(edit self, proposed: [Corner], stiff: [Stretch]) {
 // clash.
 fn Skin.beads_to_hold(self, next: [Corner], proposed: [Corner], stiff: [Stretch]) -> List<Bead>? {
   require next.size == bead_count, proposed.size == bead_count
+  claim if result is some(beads) {
+    any bead in beads { next[bead] != @corners[bead] }
+  }
 
   for stretch in stiff {
     if not agree_along(stretch, next, proposed) and not agree_along(stretch, next, @corners) {
@@ -101,4 +121,24 @@ fn agree_along(stretch: Stretch, a: [Corner], b: [Corner]) -> Bool {
   require a.size == bead_count, b.size == bead_count
 
   stretch.beads().all(bead => a[bead] == b[bead])
+}
+
+// How many of the first `count` beads aren't where they were.
+spec fn moved_count(next: [Corner], start: [Corner], count: Int) -> Int {
+  require 0 <= count <= next.size, count <= start.size
+  claim result >= 0
+
+  if count == 0 { return 0 }
+  moved_count(next, start, count - 1) + if next[count - 1] == start[count - 1] { 0 } else { 1 }
+}
+
+proof fn fewer_moved(before: [Corner], after: [Corner], start: [Corner], count: Int) {
+  require 0 <= count <= start.size, before.size == start.size, after.size == start.size
+  require every bead in 0..count { after[bead] == before[bead] or after[bead] == start[bead] }
+  claim moved_count(after, start, count) <= moved_count(before, start, count)
+  claim if any bead in 0..count { after[bead] != before[bead] } {
+    moved_count(after, start, count) < moved_count(before, start, count)
+  }
+
+  if count > 0 { fewer_moved(before, after, start, count - 1) }
 }

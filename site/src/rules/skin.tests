@@ -34,6 +34,14 @@ test "the loop can't be pinched into two" {
   expect skin == Skin.limp()
 }
 
+test "an edge can't fold back along its neighbor, or shrink to a point" {
+  var skin = Skin.limp()
+  var proposed = copy skin.corners
+  proposed[31] = proposed[each(29, 30)]
+  skin.move_toward(proposed, [])
+  expect skin == Skin.limp()
+}
+
 test "any proposal is settled, however wild" (moves: List<(Bead, Corner)>, stiff: List<Stretch>) {
   var skin = Skin.limp()
   var proposed = copy skin.corners
