@@ -1,4 +1,5 @@
 import ./helpers { chill, plan_of, tie }
+import ./plan { Pull }
 
 fn hoop_ends(anatomy: Anatomy) -> List<(Int, Int)> {
   anatomy.hoops.map(hoop => (Int(hoop.thread.from), Int(hoop.thread.to)))
@@ -25,6 +26,21 @@ test "a tie across the middle is only a thread" {
   gap = (limp.points[90] - limp.points[30]).length()
   expect anatomy.ties[0].at(0.0) == Thread { from: 30, to: 90, length: gap }
   expect anatomy.ties[0].at(1.0).length.is_near(gap * 0.62, 1e-9)
+}
+
+test "every tie that can be drawn has a thread of its pull's share of the gap" {
+  (pull, share) = each((Pull.slack, 1.3), (Pull.snug, 0.92), (Pull.tight, 0.62))
+  for start in 0..120 {
+    for span in 5..=60 {
+      mark = tie(start, span, pull: pull)
+      gap = (limp.points[start] - limp.points[(start + span) % 120]).length()
+      cinch = tie_of(mark)
+      expect cinch.at(1.0).length.is_near(gap * share, 1e-9)
+
+      // The narrowest hoop of its limb is still well over the least that a Thread may be.
+      expect cinch.thread.length * (1.0 - taper) > 10.0 and cinch.first_length >= gap
+    }
+  }
 }
 
 test "a neck's hoops skip the muzzle that grows out of it" {
