@@ -15,6 +15,8 @@ pub type Sugar = cold | pinched | free
 pub data Cinch { thread: Thread, first_length: F64 }
 
 pub fn Cinch.at(self, tightness: F64) -> Thread {
+  claim result.from == @thread.from and result.to == @thread.to
+
   Thread { ..@thread, length: @first_length + (@thread.length - @first_length) * tightness }
 }
 
@@ -32,8 +34,24 @@ pub data Anatomy {
   trunk: List<Bead>,
 }
 
+// There's a thread between the two knots of each of the plan's ties, and there are no others.
+pub spec fn are_tied_as(ties: [Cinch], marks: [Mark]) -> Bool {
+  ties.size == marks.count(mark => mark.is_tie())
+    and every mark in marks {
+      mark.is_chill() or any tie in ties { joins(tie.thread, mark) }
+    }
+    and every tie in ties {
+      any mark in marks { mark.is_tie() and joins(tie.thread, mark) }
+    }
+}
+
+spec fn joins(thread: Thread, mark: Mark) -> Bool {
+  (start, end) = (mark.stretch.start, (mark.stretch.start + mark.stretch.span) % bead_count)
+  (thread.from == start and thread.to == end) or (thread.from == end and thread.to == start)
+}
+
 pub fn Anatomy.of(plan: Plan) -> Anatomy {
-  claim result.ties.size == plan.animal.ties_allowed - plan.ties_left()
+  claim are_tied_as(result.ties, plan.marks)
   claim result.ties.size <= plan.animal.ties_allowed
 
   of_marks(plan.sorted_marks())
@@ -41,6 +59,8 @@ pub fn Anatomy.of(plan: Plan) -> Anatomy {
 
 // Threads are pulled one after another, so the order of these marks affects the piece.
 fn of_marks(marks: [Mark]) -> Anatomy {
+  claim are_tied_as(result.ties, marks)
+
   limbs = marks.filter(mark => mark.is_limb())
   chills = marks.filter(mark => mark.is_chill()).map(mark => mark.stretch)
   beads = List.filled_by(bead_count, bead => Bead(bead))
@@ -55,6 +75,8 @@ fn of_marks(marks: [Mark]) -> Anatomy {
 }
 
 fn tie_of(mark: Mark) -> Cinch {
+  claim joins(result.thread, mark)
+
   :tie(pull) = mark.kind else panic("only a tie has a thread")
   gap = limp.gap(mark.stretch)
   thread = Thread { from: mark.stretch.start, to: mark.stretch.end(), length: gap * pull.length }

@@ -1,5 +1,5 @@
 // One breath into the loop, a frame at a time. The same plan always blows the same piece.
-import ./anatomy { Anatomy }
+import ./anatomy { Anatomy, Cinch, are_tied_as }
 import ./forces { Contact }
 import ./limp
 import ./outline { Corner, Point, area }
@@ -33,7 +33,7 @@ pub type Bubble {
 }
 
 pub fn Bubble.new(plan: Plan, air: F64) -> Bubble {
-  claim result.anatomy.ties.size == plan.marks.count(mark => mark.is_tie())
+  claim are_tied_as(result.anatomy.ties, plan.marks)
 
   Bubble {
     anatomy: Anatomy.of(plan),
@@ -71,6 +71,17 @@ pub fn Bubble.finish(edit self) {
 }
 
 pub fn Bubble.advance(edit self) {
+  claim identical(@anatomy, old @anatomy)
+
+  // It pulls only the ties and the hoops, each between its own two beads, and leaves out no tie.
+  claim before Thread.pull(thread, _) {
+    any cinch in old @anatomy.ties + old @anatomy.hoops { has_ends_of(thread, cinch) }
+  }
+
+  claim old @is_set() or every tie in old @anatomy.ties {
+    any Thread.pull(thread, _) returned _ { has_ends_of(thread, tie) }
+  }
+
   if @is_set() { return }
   @frame += 1
   @swell()
@@ -78,8 +89,18 @@ pub fn Bubble.advance(edit self) {
   lengths = @edge_lengths()
   threads = (@anatomy.ties + @anatomy.hoops).map(cinch => cinch.at(@tightness()))
   contacts = forces.find_contacts(@points, lengths)
-  for _ in 0..steps_per_frame { @step(lengths, threads, contacts) }
+  prove every at, tie in @anatomy.ties { has_ends_of(threads[at], tie) }
+  for done in 0..steps_per_frame {
+    invariant done == 0 or every thread in threads { Thread.pull(thread) returned _ }
+
+    @step(lengths, threads, contacts)
+  }
+
   @move_skin()
+}
+
+spec fn has_ends_of(thread: Thread, cinch: Cinch) -> Bool {
+  thread.from == cinch.thread.from and thread.to == cinch.thread.to
 }
 
 // Free sugar stretches while the bubble is smaller than the air that's in it, and relaxes
@@ -104,6 +125,9 @@ fn Bubble.edge_lengths(self) -> List<F64> {
 }
 
 fn Bubble.step(edit self, lengths: [F64], threads: [Thread], contacts: [Contact]) {
+  claim identical(@anatomy, old @anatomy)
+  claim every thread in threads { Thread.pull(thread) returned _ }
+
   for bead in 0..bead_count {
     point = @points[bead]
     @points[bead] = point + (point - @earlier_points[bead]) * glide

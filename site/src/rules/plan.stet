@@ -80,6 +80,11 @@ pub fn Plan.chills_left(self) -> Int {
 // The marks in an order that depends only on where they are, and not on how they were made.
 pub fn Plan.sorted_marks(self) -> List<Mark> {
   claim is_permutation(result, @marks.map(mark => mark.drawn_forward()))
+  claim result.count(mark => mark.is_tie()) == @marks.count(mark => mark.is_tie())
+  claim every mark in @marks { result.has(mark.drawn_forward()) }
+  claim every sorted in result {
+    any mark in @marks { sorted == mark.drawn_forward() }
+  }
 
   @marks.map(mark => mark.drawn_forward()).sorted_by(rank)
 }

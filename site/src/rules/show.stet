@@ -1,5 +1,6 @@
 // The little show that follows a breath: the bubble swells, it's held up to the silhouette, and
 // then it goes on a stick.
+import ./anatomy { are_tied_as }
 import ./bubble { Bubble, breath_frames }
 import ./outline { Point }
 import ./piece { Piece, centered_skin, judge, start_bubble }
@@ -21,6 +22,9 @@ pub type Show {
   pub readonly piece: Piece?,
   pub readonly seconds: F64,
 }
+  // From the first frame to the last, the bubble has just the ties that the player drew.
+  claim are_tied_as(@bubble.anatomy.ties, @plan.marks)
+  claim @bubble.anatomy.ties.size <= @plan.animal.ties_allowed
 
 pub fn Show.new(plan: Plan) -> Show {
   Show { plan, bubble: start_bubble(plan), piece: none, seconds: 0.0 }
