@@ -13,6 +13,8 @@ pub data Overlap { shared: Size, spilled: Size, unfilled: Size }
 
 // The shared area as a share of all that either shape covers, rounded down.
 pub fn Overlap.likeness(self) -> Percent {
+  spec either = @shared + @spilled + @unfilled
+  claim if either > 0 { result * either <= 100 * @shared < (result + 1) * either }
   claim (result == 100) == (@shared > 0 and @spilled == 0 and @unfilled == 0)
   claim if @shared == 0 { result == 0 }
 
@@ -24,13 +26,17 @@ pub fn Overlap.likeness(self) -> Percent {
 pub fn Overlap.shares(self) -> Overlap {
   claim result.shared == @likeness() and result.shared + result.spilled + result.unfilled == 100
 
+  // What isn't shared is split as the cells are, to within one percent.
+  spec missed_cells = @spilled + @unfilled
+  claim (result.spilled * missed_cells - (100 - result.shared) * @spilled).abs() <= missed_cells
+
   missed = 100 - @likeness()
   spilled = missed * @spilled / max(@spilled + @unfilled, 1)
   Overlap { shared: @likeness(), spilled, unfilled: missed - spilled }
 }
 
 pub fn overlap(sugar: [Corner], silhouette: [Corner]) -> Overlap {
-  overlap_of_shapes(shape_of(sugar), shape_of(silhouette))
+  overlap_of_cells(cells_covered(shape_of(sugar)), cells_covered(shape_of(silhouette)))
 }
 
 // Wherever the sugar and the silhouette are on the page, the score is exactly the same.
@@ -63,21 +69,24 @@ fn shape_of(corners: [Corner]) -> List<(Int, Int)> {
   corners.map(corner => (corner.x - corners[0].x, corner.y - corners[0].y))
 }
 
-fn overlap_of_shapes(sugar: [(Int, Int)], silhouette: [(Int, Int)]) -> Overlap {
-  sugar_cells = cells_covered(sugar)
-  silhouette_cells = Set.of(cells_covered(silhouette))
-  shared = sugar_cells.count(cell => silhouette_cells.has(cell))
-  Overlap { shared, spilled: sugar_cells.size - shared, unfilled: silhouette_cells.size - shared }
+fn overlap_of_cells(sugar: Set<Cell>, silhouette: Set<Cell>) -> Overlap {
+  claim result.shared == sugar.count(cell => silhouette.has(cell))
+  claim result.spilled == sugar.count(cell => not silhouette.has(cell))
+  claim result.unfilled == silhouette.count(cell => not sugar.has(cell))
+
+  shared = sugar.count(cell => silhouette.has(cell))
+  unfilled = silhouette.count(cell => not sugar.has(cell))
+  Overlap { shared, spilled: sugar.size - shared, unfilled }
 }
 
 // The cells whose middles are inside the shape, once it's centered on (0, 0).
-fn cells_covered(shape: [(Int, Int)]) -> List<Cell> {
+fn cells_covered(shape: [(Int, Int)]) -> Set<Cell> {
   points = centered(shape.map(((x, y)) => grid_point(x, y) / cell_size))
   heights = points.map(point => point.y)
-  var cells = List<Cell>()
+  var cells = Set<Cell>()
   for row in first_cell_from(heights.min() else 0.0)..first_cell_from(heights.max() else 0.0) {
     for run in crossings(points, F64(row) + 0.5).chunks(2) {
-      for column in first_cell_from(run[0])..first_cell_from(run[1]) { cells.push((column, row)) }
+      for column in first_cell_from(run[0])..first_cell_from(run[1]) { cells.add((column, row)) }
     }
   }
 

@@ -20,6 +20,9 @@ pub fn centered_skin(bubble: Bubble) -> List<Point> {
 }
 
 pub fn judge(plan: Plan, bubble: Bubble) -> Piece {
+  claim identical(result.plan, plan)
+  claim result.overlap == overlap(bubble.skin.corners, silhouette_of(plan.animal).corners())
+
   points = centered_skin(bubble)
   silhouette = silhouette_of(plan.animal)
   Piece {
