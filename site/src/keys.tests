@@ -1,5 +1,5 @@
 import test_tabs { wait }
-import ./helpers { drag_beads, knots, likeness, listed, open_stall, point_to, stage }
+import ./helpers { drag_beads, knots, likeness, listed, open_stall, point_to, stage, supplies }
 import ./rules/limp
 
 with test_tabs
@@ -21,6 +21,18 @@ test "a piece can be tied, cooled and blown with only the keyboard" {
   expect listed(tab).size == 1
   tab.press("ctrl+shift+z")
   expect listed(tab).size == 2
+}
+
+test "the keyboard can't tie a fifth thread on a swan" {
+  tab = open_stall()
+  tab.click("Swan")
+  tab.focus(stage)
+  for key in ["c", "t"] { tab.press(key) }
+  for _ in 0..5 {
+    for key in ["shift+right", "enter", "shift+right", "enter"] { tab.press(key) }
+  }
+
+  expect listed(tab).size == 4 and supplies(tab) == ["0 of 4 left", "3 of 3 left"]
 }
 
 test "a key in the middle of a drag calls the drag off" {

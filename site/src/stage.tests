@@ -62,6 +62,24 @@ test "a swan has no fifth thread" {
   expect paint_at(tab, limp.points[80], animal: :swan) == :amber
 }
 
+test "each animal starts with its own number of threads" {
+  tab = open_stall()
+  for (title, count) in [
+    ("Goldfish", 4), ("Swan", 4), ("Rabbit", 5), ("Elephant", 5), ("Giraffe", 7), ("Horse", 7),
+  ] {
+    tab.click(title)
+    expect supplies(tab)[0] == "{count} of {count} left"
+  }
+}
+
+test "there's no fourth stretch to cool" {
+  tab = open_stall()
+  tab.click(ice)
+  for start in [0, 30, 60, 90] { drag_beads(tab, start, start + 5) }
+  expect supplies(tab) == ["7 of 7 left", "0 of 3 left"]
+  expect caption(tab) == "Only 3 stretches can be cooled. Move one, or warm one."
+}
+
 test "the ice cools only a short stretch, however far it's dragged" {
   tab = open_stall()
   tab.click(ice)

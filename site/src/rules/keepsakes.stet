@@ -36,6 +36,8 @@ pub fn Keepsakes.new() -> Keepsakes { Keepsakes {} }
 pub fn Keepsakes.latest_animal(self) -> Animal { Animal.from_name(@latest) else :horse }
 
 pub fn Keepsakes.draft(self, animal: Animal) -> Plan {
+  claim result.animal == animal
+
   recipe.parse(animal, @drafts.get(animal.name) else "") else Plan(animal)
 }
 

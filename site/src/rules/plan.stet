@@ -63,7 +63,11 @@ pub type Plan { pub readonly animal: Animal, pub readonly marks: List<Mark> }
     every earlier in 0..later { not are_twins(@marks[earlier], @marks[later]) }
   }
 
-pub fn Plan.new(animal: Animal) -> Plan { Plan { animal, marks: [] } }
+pub fn Plan.new(animal: Animal) -> Plan {
+  claim result.animal == animal and result.marks.is_empty()
+
+  Plan { animal, marks: [] }
+}
 
 pub fn Plan.ties_left(self) -> Int {
   claim result + @marks.count(mark => mark.is_tie()) == @animal.ties_allowed
@@ -143,6 +147,7 @@ pub fn Plan.find_twin(self, mark: Mark) -> Size? {
 
 pub fn Plan.remove(edit self, index: Size) {
   require index < @marks.size
+  claim @animal == old @animal and @marks == old @marks[..index] + old @marks[index + 1..]
 
   _ = @marks.remove(index)
 }
@@ -150,6 +155,9 @@ pub fn Plan.remove(edit self, index: Size) {
 // Does nothing if that mark can't span the stretch, or another like it is there already.
 pub fn Plan.move(edit self, index: Size, stretch: Stretch) {
   require index < @marks.size
+  claim @animal == old @animal and differ_only_at(index, @marks, old @marks)
+  claim @marks[index].kind == old @marks[index].kind
+  claim @marks[index].stretch == stretch or @marks[index] == old @marks[index]
 
   moved = mark_on(stretch, @marks[index].kind) else return
   if (@find_twin(moved) else index) == index { @marks[index] = moved }
@@ -158,8 +166,15 @@ pub fn Plan.move(edit self, index: Size, stretch: Stretch) {
 // Does nothing unless that mark is a tie.
 pub fn Plan.set_pull(edit self, index: Size, pull: Pull) {
   require index < @marks.size
+  claim @animal == old @animal and differ_only_at(index, @marks, old @marks)
+  claim @marks[index].stretch == old @marks[index].stretch
+  claim @marks[index].kind == if old @marks[index].is_tie() { Kind.tie(pull) } else { Kind.chill }
 
   if @marks[index].is_tie() {
     @marks[index] = Mark { kind: :tie(pull), stretch: @marks[index].stretch }
   }
+}
+
+spec fn differ_only_at(index: Int, marks: [Mark], before: [Mark]) -> Bool {
+  marks.size == before.size and every at in 0..marks.size { at == index or marks[at] == before[at] }
 }

@@ -17,6 +17,8 @@ fn write_mark(mark: Mark) -> Text {
 
 // This is none if the text isn't a plan that the animal allows.
 pub fn parse(animal: Animal, text: Str) -> Plan? {
+  claim if result is some(read_back) { read_back.animal == animal }
+
   var parsed = Plan(animal)
   if text.is_empty() { return parsed }
   for part in text.split('-') {
