@@ -27,14 +27,12 @@ pub fn adopt(changed: Plan) {
 
 pub fn take_back() {
   hand.empty()
-  @history.undo(edit @plan)
-  cupboard.keep_draft(@plan)
+  if @history.undo(edit @plan) { cupboard.keep_draft(@plan) }
 }
 
 pub fn redo() {
   hand.empty()
-  @history.redo(edit @plan)
-  cupboard.keep_draft(@plan)
+  if @history.redo(edit @plan) { cupboard.keep_draft(@plan) }
 }
 
 pub fn start_over() { adopt(Plan(@plan.animal)) }

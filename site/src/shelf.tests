@@ -1,5 +1,5 @@
 import test_tabs { BrowserTab, css, wait }
-import ./helpers { blow, drag_beads, knots, likeness, listed, open_stall }
+import ./helpers { blow, drag_beads, knots, likeness, listed, open_stall, stage }
 
 with test_tabs
 
@@ -56,6 +56,24 @@ test "two tabs that blow at the same time both get their piece on the shelf" {
   wait(4s)
   first.reload()
   expect horse_label(first) == "Horse, best 47%" and first.is_visible("Swan, best 60%")
+}
+
+test "an undo or a redo that has nothing to do doesn't overwrite another tab's threads" {
+  (idle, busy) = (open_stall(), open_stall())
+  drag_beads(busy, 25, 35)
+  idle.focus(stage)
+  idle.press(each("ctrl+z", "ctrl+shift+z"))
+  wait(400ms)
+  busy.reload()
+  expect listed(busy) == ["Limb 6 o'clock"]
+}
+
+test "of two tabs that change one animal's threads, the later is kept" {
+  (first, second) = (open_stall(), open_stall())
+  drag_beads(second, 25, 35)
+  drag_beads(first, 85, 95)
+  second.reload()
+  expect listed(second) == ["Limb 12 o'clock"]
 }
 
 test "a saved plan with too many ties, or damaged text, gives a bare loop" {
