@@ -48,6 +48,18 @@ test "the shelf shows the best piece, and a worse one doesn't replace it" {
   expect tab.attribute(css(".shelf .candy"), "d") == shape
 }
 
+test "a better piece takes the place of the one on the shelf" {
+  tab = open_stall()
+  tab.set_reduced_motion(true)
+  tab.click("Blow")
+  expect horse_label(tab) == "Horse, best 47%"
+  for button in ["Back to my threads", "Watch the master", "Start from these threads", "Blow"] {
+    tab.click(button)
+  }
+
+  expect horse_label(tab) == "Horse, best 81%"
+}
+
 test "two tabs that blow at the same time both get their piece on the shelf" {
   (first, second) = (open_stall(), open_stall())
   second.click("Swan")

@@ -84,6 +84,17 @@ test "a plain try at every limb makes a fair horse" {
   expect tab.is_visible("A horse, if you squint") and tab.is_visible("The next star is at 66%.")
 }
 
+test "the size and shape of the window don't change the verdict" {
+  tab = open_stall()
+  tab.set_reduced_motion(true)
+  tab.click("Watch the master")
+  verdict = tab.texts(css(".verdict li"))
+  tab.click("Back to my threads")
+  tab.resize(340, 900)
+  tab.click("Watch the master")
+  expect verdict[0] == "81% matches" and tab.texts(css(".verdict li")) == verdict
+}
+
 test "the threads can't be touched during a breath, and are all there afterward" {
   tab = open_stall()
   drag_beads(tab, 25, 35)

@@ -102,6 +102,12 @@ test "free sugar bulges smoothly, however hard the ties squeeze it" {
   }
 }
 
+test "a loop that's all limbs, with no trunk left, still swells" {
+  points = blown([tie(0, 40), tie(30, 40), tie(60, 40), tie(90, 40)])
+  expect area(points) > 2.0 * area(limp.points)
+  expect outline.centered(points).all(point => point.length() < 900.0)
+}
+
 // Every plan that a player could draw, with knots that cross and stretches that overlap.
 test "any plan blows a piece that's right side out and fits on a stall" (marks: List<Mark>) {
   set_time_limit(2m)

@@ -2,9 +2,11 @@
 // then it goes on a stick.
 import ./anatomy { are_tied_as }
 import ./bubble { Bubble, breath_frames }
+import ./likeness { overlap }
 import ./outline { Point }
 import ./piece { Piece, centered_skin, judge, start_bubble }
 import ./plan { Plan }
+import ./silhouette { silhouette_of }
 
 // The physics runs at this rate whatever the screen's is, so every device blows the same piece.
 const frames_per_second = 60.0
@@ -25,6 +27,12 @@ pub type Show {
   // From the first frame to the last, the bubble has just the ties that the player drew.
   claim are_tied_as(@bubble.anatomy.ties, @plan.marks)
   claim @bubble.anatomy.ties.size <= @plan.animal.ties_allowed
+
+  // The verdict is on this plan's own bubble, once that has set.
+  claim if @piece is some(piece) {
+    @bubble.is_set() and identical(piece.plan, @plan)
+      and piece.overlap == overlap(@bubble.skin.corners, silhouette_of(@plan.animal).corners())
+  }
 
 pub fn Show.new(plan: Plan) -> Show {
   Show { plan, bubble: start_bubble(plan), piece: none, seconds: 0.0 }
