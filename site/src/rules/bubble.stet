@@ -89,7 +89,6 @@ pub fn Bubble.advance(edit self) {
   lengths = @edge_lengths()
   threads = (@anatomy.ties + @anatomy.hoops).map(cinch => cinch.at(@tightness()))
   contacts = forces.find_contacts(@points, lengths)
-  prove every at, tie in @anatomy.ties { has_ends_of(threads[at], tie) }
   for done in 0..steps_per_frame {
     invariant done == 0 or every thread in threads { Thread.pull(thread) returned _ }
 

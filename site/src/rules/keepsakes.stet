@@ -52,7 +52,8 @@ pub fn Keepsakes.best(self, animal: Animal) -> Best? { try @bests.get(animal.nam
 
 // Keeps the piece if it's the first of its animal, or a better likeness than the best.
 pub fn Keepsakes.offer(edit self, animal: Animal, piece: Best) {
-  spec is_better = (old @bests).get(animal.name).map(best => piece.likeness > best.likeness) else true
+  spec is_better =
+    (old @bests).get(animal.name).map(best => piece.likeness > best.likeness) else true
   claim if is_better { @bests.get(animal.name) == piece }
   claim @best(animal) is some(kept) and kept.likeness >= piece.likeness
 

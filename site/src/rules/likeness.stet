@@ -51,6 +51,7 @@ pub proof fn position_never_counts(
     overlap(moved_sugar, moved_silhouette) == found
   }
 
+  // A move leaves both shapes as they were, and the cells are counted from those alone.
   prove shape_of(moved_sugar) == shape_of(sugar)
   prove shape_of(moved_silhouette) == shape_of(silhouette)
 }

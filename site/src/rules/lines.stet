@@ -69,39 +69,19 @@ proof fn no_meeting_is_missed(a: Corner, b: Corner, c: Corner, d: Corner, at: Me
   })
 }
 
-proof fn blend_is_between(from: Int, to: Int, step: Int, steps: Int) {
-  require 0 <= step <= steps
-  claim min(from, to) * steps <= blend(from, to, step, steps) <= max(from, to) * steps
-
-  mul_monotonic(min(from, to), max(from, to), step)
-  mul_monotonic(min(from, to), max(from, to), steps - step)
-}
-
 proof fn equal_blends_overlap(a: Int, b: Int, c: Int, d: Int, first: Int, second: Int, steps: Int) {
   require steps > 0, 0 <= first <= steps, 0 <= second <= steps
   require blend(a, b, first, steps) == blend(c, d, second, steps)
   claim min(a, b) <= max(c, d) and min(c, d) <= max(a, b)
-
-  blend_is_between(a, b, first, steps)
-  blend_is_between(c, d, second, steps)
 }
 
-// The meeting place is on the first line, so there the sides of c and d blend to 0.
 proof fn meeting_lines_straddle(a: Corner, b: Corner, c: Corner, d: Corner, at: Meeting) {
   require meet_at(a, b, c, d, at)
   claim straddle(side(a, b, c), side(a, b, d))
 
-  multiply_both_sides(
-    blend(a.x, b.x, at.first, at.steps),
-    blend(c.x, d.x, at.second, at.steps),
-    b.y - a.y,
-  )
-  multiply_both_sides(
-    blend(a.y, b.y, at.first, at.steps),
-    blend(c.y, d.y, at.second, at.steps),
-    b.x - a.x,
-  )
+  // The meeting place is on the first line, so there the sides of c and d blend to 0.
   prove blend(side(a, b, c), side(a, b, d), at.second, at.steps) == 0
+
   equal_blends_overlap(0, 0, side(a, b, c), side(a, b, d), 0, at.second, at.steps)
 }
 
@@ -109,8 +89,9 @@ proof fn meeting_is_real(a: Corner, b: Corner, c: Corner, d: Corner) {
   require passes_tests(a, b, c, d)
   claim share_a_point(a, b, c, d)
 
+  // Lines that aren't parallel meet where each one's sides blend to 0. Otherwise all four corners
+  // are in a row, and an end of one line is on the other.
   turn = side(a, b, d) - side(a, b, c)
-  prove turn == side(c, d, a) - side(c, d, b)
   if turn > 0 {
     prove meet_at(a, b, c, d, Meeting { steps: turn, first: side(c, d, a), second: -side(a, b, c) })
   } else if turn < 0 {
@@ -126,7 +107,6 @@ proof fn meeting_is_real(a: Corner, b: Corner, c: Corner, d: Corner) {
     (step, steps) = place_on(a, b, d)
     prove meet_at(a, b, c, d, Meeting { steps, first: step, second: steps })
   } else {
-    prove is_beside(c, d, a)
     (step, steps) = place_on(c, d, a)
     prove meet_at(a, b, c, d, Meeting { steps, first: 0, second: step })
   }

@@ -30,7 +30,8 @@ pub type Show {
 
   // The verdict is on this plan's own bubble, once that has set.
   claim if @piece is some(piece) {
-    @bubble.is_set() and identical(piece.plan, @plan)
+    @bubble.is_set()
+      and identical(piece.plan, @plan)
       and piece.overlap == overlap(@bubble.skin.corners, silhouette_of(@plan.animal).corners())
   }
 

@@ -85,7 +85,6 @@ pub fn Skin.move_toward(edit self, proposed: [Corner], stiff: [Stretch]) {
 
     spec before = next
     for at, bead in beads {
-      invariant next.size == bead_count
       invariant every other in 0..bead_count {
         next[other] == if beads[..at].has(other) { @corners[other] } else { before[other] }
       }
