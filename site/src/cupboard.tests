@@ -1,5 +1,7 @@
-import test_tabs { BrowserTab }
-import ./helpers { listed, open_stall }
+import random
+import test_tabs { BrowserTab, css, wait }
+import ./helpers { drag_beads, ice, listed, open_stall }
+import ./rules/animal { Animal }
 
 with test_tabs
 
@@ -23,4 +25,42 @@ test "choosing an animal keeps saved threads that this version can't read" {
   tab.store(:local, "sugar-horse", saved_with(drafts))
   tab.click("Swan")
   expect has_saved(tab, drafts) and listed(tab) == []
+}
+
+// Everything that a player can do without changing a mark.
+type Look = animal | tool | blow | master | link | reload | undo | redo | tap
+
+fn look(tab: BrowserTab, how: Look, animal: Animal) {
+  match how {
+    :animal => tab.click(css(".shelf button:nth-child({Int(animal) + 1})"))
+    :tool => for key in ["c", "t"] { tab.press(key) }
+    :blow => tab.click("Blow")
+    :master => tab.click("Watch the master")
+    :link => tab.visit("/?animal={animal.name}&threads=snug.60.20")
+    :reload => tab.reload()
+    :undo => tab.press("ctrl+z")
+    :redo => tab.press("ctrl+shift+z")
+    :tap => drag_beads(tab, 100, 100)
+  }
+
+  wait(600ms)
+  tab.press("escape")
+}
+
+test "only a change to a mark changes any saved threads, whatever was saved and whenever" {
+  set_time_limit(2m)
+  var chance = random.new(each(0..3)), looks = Look.all[..] + Look.all
+  chance.shuffle(edit looks)
+  tab = open_stall()
+  tab.set_reduced_motion(true)
+  for how in looks {
+    drafts = Animal.all
+      .map(animal => {
+        "\"{animal.name}\":\"{["snug", "springy"][chance.below(2)]}.{chance.below(60)}.10\""
+      })
+      .join(",")
+    tab.store(:local, "sugar-horse", saved_with(drafts), is_heard: chance.below(2) == 0)
+    look(tab, how, Animal.all[chance.below(6)])
+    expect has_saved(tab, drafts)
+  }
 }
