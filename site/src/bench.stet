@@ -12,9 +12,11 @@ pub var history = undo.History<Plan>.new()
 pub fn choose(animal: Animal) {
   hand.empty()
   if animal == @plan.animal { return }
+
+  // This comes first, since a save also picks up whatever other tabs have saved.
+  cupboard.turn_to(animal)
   @plan = cupboard.kept.draft(animal)
   @history.clear()
-  cupboard.keep_draft(@plan)
 }
 
 // Every change to the plan comes through here, so each is one step to undo.

@@ -1,5 +1,6 @@
 // Keeps the player's work in the browser.
 import storage
+import ./rules/animal { Animal }
 import ./rules/keepsakes { Best, Keepsakes }
 import ./rules/piece { Piece }
 import ./rules/plan { Plan }
@@ -7,6 +8,8 @@ import ./rules/plan { Plan }
 live slot = storage.slot("sugar-horse", Keepsakes())
 
 pub live kept = @slot.value
+
+pub fn turn_to(animal: Animal) { @slot.change(it => it.turn_to(animal)) }
 
 pub fn keep_draft(plan: Plan) { @slot.change(it => it.keep_draft(plan)) }
 

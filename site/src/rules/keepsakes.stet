@@ -35,6 +35,12 @@ pub fn Keepsakes.new() -> Keepsakes { Keepsakes {} }
 
 pub fn Keepsakes.latest_animal(self) -> Animal { Animal.from_name(@latest) else :horse }
 
+pub fn Keepsakes.turn_to(edit self, animal: Animal) {
+  claim identical(@drafts, old @drafts) and identical(@bests, old @bests)
+
+  @latest = animal.name
+}
+
 pub fn Keepsakes.draft(self, animal: Animal) -> Plan {
   claim result.animal == animal
 
