@@ -64,3 +64,22 @@ test "only a change to a mark changes any saved threads, whatever was saved and 
     expect has_saved(tab, drafts)
   }
 }
+
+test "a tie in one tab is added to the threads that another has tied" {
+  (first, second) = (open_stall(), open_stall())
+  drag_beads(second, 25, 35)
+  drag_beads(first, 85, 95)
+  second.reload()
+  expect listed(second) == ["Limb 6 o'clock", "Limb 12 o'clock"]
+}
+
+test "an undo in one tab doesn't erase the threads that another has tied since" {
+  (first, second) = (open_stall(), open_stall())
+  drag_beads(first, 85, 95)
+  second.reload()
+  wait(400ms)
+  drag_beads(second, 25, 35)
+  first.press("ctrl+z")
+  second.reload()
+  expect listed(second) == ["Limb 12 o'clock", "Limb 6 o'clock"]
+}

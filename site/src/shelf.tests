@@ -80,14 +80,6 @@ test "an undo or a redo that has nothing to do doesn't overwrite another tab's t
   expect listed(busy) == ["Limb 6 o'clock"]
 }
 
-test "of two tabs that change one animal's threads, the later is kept" {
-  (first, second) = (open_stall(), open_stall())
-  drag_beads(second, 25, 35)
-  drag_beads(first, 85, 95)
-  second.reload()
-  expect listed(second) == ["Limb 12 o'clock"]
-}
-
 test "a saved plan with too many ties, or damaged text, gives a bare loop" {
   tab = open_stall()
   five = "snug.0.9-snug.20.9-snug.40.9-snug.60.9-snug.80.9"
