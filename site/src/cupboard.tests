@@ -83,3 +83,45 @@ test "an undo in one tab doesn't erase the threads that another has tied since" 
   second.reload()
   expect listed(second) == ["Limb 12 o'clock", "Limb 6 o'clock"]
 }
+
+// Every way to change the marks.
+type Edit = tie | cut | start_over | undo | redo | borrow
+
+fn make(tab: BrowserTab, how: Edit, start: Int) {
+  match how {
+    :tie => drag_beads(tab, start, start + 10)
+    :cut => if tab.is_visible("Cut thread 1") { tab.click("Cut thread 1") }
+    :start_over => if not tab.is_disabled("Start over") { tab.click("Start over") }
+    :undo => tab.press("ctrl+z")
+    :redo => tab.press("ctrl+shift+z")
+    :borrow => for button in ["Watch the master", "Start from these threads"] { tab.click(button) }
+  }
+
+  wait(600ms)
+}
+
+test "whichever of three tabs changes the marks, they all show what's saved" {
+  set_time_limit(2m)
+  var chance = random.new(each(0..2)), edits = Edit.all[..] + Edit.all + [:tie, :tie, :tie]
+  chance.shuffle(edit edits)
+  tabs = [open_stall(), open_stall(), open_stall()]
+  for tab in tabs { tab.set_reduced_motion(true) }
+  for how in edits {
+    make(tabs[chance.below(3)], how, chance.below(110))
+    expect tabs.all(tab => listed(tab) == listed(tabs[0]))
+  }
+
+  expect listed(open_stall()) == listed(tabs[0])
+}
+
+test "no change in a tab that slept replaces threads that it hasn't shown" {
+  set_time_limit(2m)
+  tab = open_stall()
+  tab.set_reduced_motion(true)
+  for start in [55, 85] { drag_beads(tab, start, start + 10) }
+  tab.click("Undo")
+  drafts = `"horse":"snug.25.10"`
+  tab.store(:local, "sugar-horse", saved_with(drafts), is_heard: false)
+  make(tab, each(Edit.all), 100)
+  expect has_saved(tab, drafts) and listed(tab) == ["Limb 6 o'clock"]
+}
