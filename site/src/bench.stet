@@ -23,18 +23,36 @@ pub fn choose(animal: Animal) {
 pub fn adopt(changed: Plan) {
   if changed.marks.size == @plan.marks.size { hand.let_go() } else { hand.empty() }
   if changed == @plan { return }
-  @history.record(replace(edit @plan, changed))
-  cupboard.keep_draft(@plan)
+  @history.record(@plan)
+  keep(changed)
 }
 
 pub fn take_back() {
   hand.empty()
-  if @history.undo(edit @plan) { cupboard.keep_draft(@plan) }
+  var changed = copy @plan
+  if @history.undo(edit changed) { keep(changed) }
 }
 
 pub fn redo() {
   hand.empty()
-  if @history.redo(edit @plan) { cupboard.keep_draft(@plan) }
+  var changed = copy @plan
+  if @history.redo(edit changed) { keep(changed) }
+}
+
+// A tab that was frozen may have missed another's threads, and then those win.
+fn keep(changed: Plan) {
+  shown = replace(edit @plan, changed)
+  cupboard.revise(shown, changed)
+  catch_up()
+}
+
+// Takes up the threads that another tab has saved. The history goes, or Undo would erase them.
+pub fn catch_up() {
+  saved = cupboard.kept.draft(@plan.animal)
+  if saved == @plan { return }
+  hand.empty()
+  @plan = saved
+  @history.clear()
 }
 
 pub fn start_over() { adopt(Plan(@plan.animal)) }

@@ -1,17 +1,18 @@
 // Keeps the player's work in the browser.
 import storage
+import ./bench
 import ./rules/animal { Animal }
 import ./rules/keepsakes { Best, Keepsakes }
 import ./rules/piece { Piece }
 import ./rules/plan { Plan }
 
-live slot = storage.slot("sugar-horse", Keepsakes())
+live slot = storage.slot("sugar-horse", Keepsakes(), on.outside_change: bench.catch_up())
 
 pub live kept = @slot.value
 
 pub fn turn_to(animal: Animal) { @slot.change(it => it.turn_to(animal)) }
 
-pub fn keep_draft(plan: Plan) { @slot.change(it => it.keep_draft(plan)) }
+pub fn revise(shown: Plan, changed: Plan) { @slot.change(it => it.revise(shown, changed)) }
 
 pub fn offer(piece: Piece) {
   @slot.change(it => it.offer(piece.plan.animal, Best.of(piece)))

@@ -1,6 +1,7 @@
 import random
 import test_tabs { BrowserTab, css, wait }
-import ./helpers { drag_beads, ice, listed, open_stall }
+import ./helpers { drag_beads, knots, listed, open_stall, point_to }
+import ./rules/limp
 import ./rules/animal { Animal }
 
 with test_tabs
@@ -124,4 +125,53 @@ test "no change in a tab that slept replaces threads that it hasn't shown" {
   tab.store(:local, "sugar-horse", saved_with(drafts), is_heard: false)
   make(tab, each(Edit.all), 100)
   expect has_saved(tab, drafts) and listed(tab) == ["Limb 6 o'clock"]
+}
+
+test "work on another animal in another tab leaves this one's gesture and its undo alone" {
+  (first, second) = (open_stall(), open_stall())
+  drag_beads(first, 25, 35)
+  drag_beads(first, 85, 85)
+  second.click("Swan")
+  drag_beads(second, 55, 65, animal: :swan)
+  drag_beads(first, 95, 95)
+  expect listed(first) == ["Limb 6 o'clock", "Limb 12 o'clock"]
+  for _ in 0..2 { first.click("Undo") }
+  expect listed(first) == []
+}
+
+test "a thread that another tab cuts is let go, if it's being dragged" {
+  (first, second) = (open_stall(), open_stall())
+  drag_beads(first, 25, 35)
+  first.click("Adjust 1")
+  point_to(first, limp.points[35])
+  first.pointer_down()
+  second.click("Cut thread 1")
+  point_to(first, limp.points[45])
+  first.pointer_up()
+  expect knots(first) == [] and listed(first) == []
+}
+
+test "threads that couldn't be saved stay on the bench, even when another tab saves" {
+  tab = open_stall()
+  tab.set_storage_full(true)
+  for start in [25, 55, 85] { drag_beads(tab, start, start + 10) }
+  tab.click("Undo")
+  expect listed(tab) == ["Limb 6 o'clock", "Limb 9 o'clock"]
+  tab.set_storage_full(false)
+  tab.store(:local, "sugar-horse", saved_with(`"swan":"snug.25.10"`), is_heard: each(true, false))
+  wait(400ms)
+  for animal in ["Swan", "Horse"] { tab.click(animal) }
+  drag_beads(tab, 85, 95)
+  expect listed(tab) == ["Limb 6 o'clock", "Limb 9 o'clock", "Limb 12 o'clock"]
+  expect tab.has_text(css("[role=alert]"), "couldn't be saved")
+}
+
+test "threads that couldn't be saved are saved with the next change, once there's room" {
+  tab = open_stall()
+  tab.set_storage_full(true)
+  drag_beads(tab, 25, 35)
+  tab.set_storage_full(false)
+  drag_beads(tab, 85, 95)
+  tab.reload()
+  expect listed(tab) == ["Limb 6 o'clock", "Limb 12 o'clock"]
 }

@@ -47,11 +47,20 @@ pub fn Keepsakes.draft(self, animal: Animal) -> Plan {
   recipe.parse(animal, @drafts.get(animal.name) else "") else Plan(animal)
 }
 
-pub fn Keepsakes.keep_draft(edit self, plan: Plan) {
+// Keeps a change to the plan that the player was shown, unless another tab has replaced that plan.
+pub fn Keepsakes.revise(edit self, shown: Plan, changed: Plan) {
+  spec is_current = (old self).draft(changed.animal) == shown
+  claim if is_current { @drafts.get(changed.animal.name) == recipe.write(changed) }
   claim identical(@bests, old @bests)
 
-  @latest = plan.animal.name
-  @drafts[plan.animal.name] = recipe.write(plan)
+  // No saved threads are lost, except those that the player saw and changed.
+  claim every name, before in old @drafts {
+    @drafts.get(name) == before or (name == changed.animal.name and is_current)
+  }
+
+  if @draft(changed.animal) != shown { return }
+  @latest = changed.animal.name
+  @drafts[changed.animal.name] = recipe.write(changed)
 }
 
 pub fn Keepsakes.best(self, animal: Animal) -> Best? { try @bests.get(animal.name) }
@@ -62,6 +71,7 @@ pub fn Keepsakes.offer(edit self, animal: Animal, piece: Best) {
     (old @bests).get(animal.name).map(best => piece.likeness > best.likeness) else true
   claim if is_better { @bests.get(animal.name) == piece }
   claim @best(animal) is some(kept) and kept.likeness >= piece.likeness
+  claim identical(@drafts, old @drafts)
 
   // No piece on the shelf is ever lost, except to a better one of the same animal.
   claim every name, before in old @bests {
