@@ -62,3 +62,10 @@ test "cutting a thread, or undoing one, leaves no other chosen in its place" {
   tab.click("Cut thread 1")
   expect not tab.is_visible("Wider") and knots(tab) == [25, 35]
 }
+
+test "a double click on the scissors cuts just one thread" {
+  tab = open_stall()
+  for start in [25, 55] { drag_beads(tab, start, start + 10) }
+  tab.double_click("Cut thread 1")
+  expect listed(tab) == ["Limb 9 o'clock"]
+}

@@ -38,3 +38,10 @@ test "the best piece can be blown again after its threads are gone" {
   tab.click("Start from these threads")
   expect knots(tab) == [63, 86]
 }
+
+test "a double click on Blow leaves the verdict showing, for someone who asks for less motion" {
+  tab = open_stall()
+  tab.set_reduced_motion(true)
+  tab.double_click("Blow")
+  expect likeness(tab) == ["47%"]
+}
