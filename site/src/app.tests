@@ -1,4 +1,4 @@
-import test_tabs { css }
+import test_tabs { css, wait }
 import vectors { vec2 }
 import ./helpers { open_stall, paint_at }
 import ./rules/limp
@@ -39,4 +39,42 @@ test "clicking about at random breaks nothing" {
   tab.click("Watch the master")
   tab.click("Start from these threads")
   tab.run_random_steps(60)
+}
+
+// The page after some steps, which start from two threads and two cooled stretches.
+fn screen_after(steps: [Text], is_last_double: Bool) -> Text {
+  tab = open_stall(browser: "{steps.join(", ")} {is_last_double}")
+  tab.set_reduced_motion(true)
+  tab.visit("/?animal=horse&threads=snug.25.10-snug.55.10-chill.5.4-chill.85.4")
+  tab.click("Start from these threads")
+  for step in steps[..steps.size - 1] {
+    wait(1s)
+    tab.click(step)
+  }
+
+  wait(1s)
+  last = steps[steps.size - 1]
+  if is_last_double { tab.double_click(last) } else { tab.click(last) }
+  wait(1s)
+  tab.screen()
+}
+
+test "a double click does what a click does, on each button that the first click replaces" {
+  set_time_limit(2m)
+  steps = each(
+    "Cut thread 1",
+    "Warm stretch 3",
+    "Start over",
+    "Swan",
+    "Blow",
+    "Blow > Back to my threads",
+    "Blow > Back to my threads > My best, 47%",
+    "Watch the master",
+    "Watch the master > Start from these threads",
+  )
+    .split_text(" > ")
+    .list()
+    .map(step => Text(step))
+
+  expect screen_after(steps, true) == screen_after(steps, false)
 }
