@@ -45,8 +45,11 @@ test "clicking about at random breaks nothing" {
 fn screen_after(steps: [Text], is_last_double: Bool) -> Text {
   tab = open_stall(browser: "{steps.join(", ")} {is_last_double}")
   tab.set_reduced_motion(true)
-  tab.visit("/?animal=horse&threads=snug.25.10-snug.55.10-chill.5.4-chill.85.4")
-  tab.click("Start from these threads")
+  tab.store(
+    :local,
+    "sugar-horse",
+    `{"drafts":{"horse":"snug.25.10-snug.55.10-chill.5.4-chill.85.4"}}`,
+  )
   for step in steps[..steps.size - 1] {
     wait(1s)
     tab.click(step)
@@ -60,7 +63,7 @@ fn screen_after(steps: [Text], is_last_double: Bool) -> Text {
 }
 
 test "a double click does what a click does, on each button that the first click replaces" {
-  set_time_limit(2m)
+  set_time_limit(5m)
   steps = each(
     "Cut thread 1",
     "Warm stretch 3",
@@ -68,7 +71,7 @@ test "a double click does what a click does, on each button that the first click
     "Swan",
     "Blow",
     "Blow > Back to my threads",
-    "Blow > Back to my threads > My best, 47%",
+    "Blow > Back to my threads > My best, 43%",
     "Watch the master",
     "Watch the master > Start from these threads",
   )

@@ -10,7 +10,11 @@ pub view MarkList() {
   <div class="marks" tabindex="-1">
     if bench.plan.marks.is_empty() { <Primer/> }
     <ol aria-label="Threads and cooled stretches">
-      for index, mark in bench.plan.marks key index { <Row index={index} mark={mark}/> }
+      // A row keeps the focus while its mark is adjusted. After a cut the rows are new, so the page
+      // drops the second half of a double click.
+      for index, mark in bench.plan.marks key (index, bench.plan.marks.size) {
+        <Row index={index} mark={mark}/>
+      }
     </ol>
     if bench.plan.marks.any(mark => mark.is_tie()) {
       <p class="muted">"A tight thread makes a slim limb, and a slack one makes it plump."</p>

@@ -69,3 +69,13 @@ test "a double click on the scissors cuts just one thread" {
   tab.double_click("Cut thread 1")
   expect listed(tab) == ["Limb 9 o'clock"]
 }
+
+test "a row's button keeps the focus as it adjusts its mark, and the list gets it after a cut" {
+  tab = open_stall()
+  for start in [25, 55] { drag_beads(tab, start, start + 10) }
+  tab.press_in("Adjust 1", "enter")
+  tab.press_in("Wider", "enter")
+  expect tab.is_focused("Wider")
+  tab.press_in("Cut thread 1", "enter")
+  expect listed(tab) == ["Limb 9 o'clock"] and tab.is_focused(css(".marks"))
+}

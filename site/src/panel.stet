@@ -11,8 +11,9 @@ import ./verdict { Verdict }
 
 live is_swelling = breath.show is some(show) and show.piece is none
 
-fn press_main_button() {
-  if @is_swelling { return }
+// The second half of a double click would take back the first.
+fn press_main_button(event: PointerEvent) {
+  if @is_swelling or event.click_count > 1 { return }
   if breath.show is none { breath.blow(bench.plan) } else { breath.put_down() }
 }
 
@@ -49,7 +50,7 @@ pub view Panel() {
       id="main"
       class="primary main"
       aria-disabled={@is_swelling}
-      on.click={press_main_button()}
+      on.click={press_main_button(event)}
     >
       if breath.show is none or @is_swelling {
         <Icon name={icons.wind}/>
