@@ -60,3 +60,14 @@ test "undoing a thread while its end is being dragged drops it" {
   tab.pointer_up()
   expect knots(tab) == [] and listed(tab) == []
 }
+
+test "the arrows go on from a thread's loose end, after tabbing away and back" {
+  tab = open_stall()
+  tab.focus(stage)
+  for key in ["shift+right", "enter", "shift+right", "shift+right", "tab", "shift+tab"] {
+    tab.press(key)
+  }
+
+  for key in ["right", "enter"] { tab.press(key) }
+  expect knots(tab) == [95, 106]
+}
