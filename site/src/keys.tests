@@ -71,3 +71,28 @@ test "the arrows go on from a thread's loose end, after tabbing away and back" {
   for key in ["right", "enter"] { tab.press(key) }
   expect knots(tab) == [95, 106]
 }
+
+type Interruption = nothing | tab_away | pointer_leaves | pointer_returns
+
+test "an arrow moves the loose end one bead, however it got there and whatever came between" {
+  set_time_limit(2m)
+  tab = open_stall()
+  if each(true, false) {
+    drag_beads(tab, 30, 30)
+    point_to(tab, limp.points[40])
+  } else {
+    point_to(tab, limp.points[30])
+    tab.focus(stage)
+    for key in ["enter", "shift+right", "shift+right"] { tab.press(key) }
+  }
+
+  match each(Interruption.all) {
+    :nothing => {}
+    :tab_away => for key in ["tab", "shift+tab"] { tab.press(key) }
+    :pointer_leaves => tab.hover("Blow")
+    :pointer_returns => for bead in [70, 40] { point_to(tab, limp.points[bead]) }
+  }
+
+  for key in ["right", "enter"] { tab.press(key) }
+  expect knots(tab) == [30, 41]
+}
