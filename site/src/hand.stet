@@ -35,6 +35,9 @@ pub live draft = with_grip(bench.plan, @grip)
 
 live hold = @grip?.hold else Hold.new_mark(@tool.kind)
 
+// Where the keys act. The cursor comes and goes with the pointer and the focus, but a grip stays.
+live keyboard_bead = @grip?.to else @cursor else top_bead
+
 fn with_grip(take changed: Plan, held: Grip?) -> Plan {
   if held is some(gesture) {
     _ = gesture.apply(edit changed) catch _ {}
@@ -106,14 +109,14 @@ pub fn release(point: Point) {
 
 // Moves the cursor round the loop, as an arrow key does.
 pub fn walk(steps: Int) {
-  bead = bead_after(@cursor else top_bead, steps)
+  bead = bead_after(@keyboard_bead, steps)
   @cursor = bead
   if edit @grip is some(held) { held.to = bead }
 }
 
 // Fixes one end of a new mark at the cursor, as Enter does.
 pub fn pin() {
-  bead = @cursor else top_bead
+  bead = @keyboard_bead
   @complaint = none
   if @grip is none { begin(bead) } else { finish() }
   if edit @grip is some(held) { held.is_waiting = true }
