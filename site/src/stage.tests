@@ -1,7 +1,10 @@
 import test_tabs { BrowserTab, open_blank_tab, wait }
 import ./helpers {
-  caption, drag, drag_beads, ice, knots, open_stall, paint_at, pixel_of, point_to, stage, supplies,
+  caption, drag, drag_beads, ice, knots, listed, open_stall, paint_at, pixel_of, point_to, stage,
+  supplies,
 }
+import ./rules/helpers as marks { tie }
+import ./rules/lie { tag_of }
 import ./rules/limp
 
 with test_tabs
@@ -143,4 +146,12 @@ test "a second finger doesn't take over the thread" {
   tab.finger_up()
   expect [36, 47, 80, 100].map(bead => paint_at(tab, limp.points[bead]))
     == [:thread, :thread, :amber, :amber]
+}
+
+test "a short drag on a long limb's tag slides it a short way" {
+  tab = open_stall()
+  drag_beads(tab, 105, 15)
+  tag = tag_of(tie(105, 30)) + vec2(0.0, 3.0)
+  drag(tab, tag, tag - vec2(0.0, 7.0))
+  expect listed(tab) == ["Limb 3 o'clock"]
 }
