@@ -1,4 +1,6 @@
+import vectors { vec2 }
 import ./helpers { chill, plan_of, tie }
+import ./plan { Pull }
 
 const thread = Hold.new_mark(:tie(:snug))
 const ice = Hold.new_mark(:chill)
@@ -41,4 +43,35 @@ test "only the chosen mark's ends can be held" {
   expect grip_on_mark(limp.points[40], tied, none) is none
   expect grip_on_mark(limp.points[40], tied, 1) == Grip { hold: :end(1), from: 50, to: 40 }
   expect grip_on_mark(tag_of(tie(30, 10)), tied, 1)?.hold == Hold.tag(0)
+}
+
+// Where a mark is, after its tag has been pressed in the middle and dragged to a point.
+fn after_dragging_tag(mark: Mark, to: Point) -> Stretch {
+  tied = plan_of([mark])
+  held = grip_on_mark(tag_of(mark), tied, none) else panic("the tag can't be held")
+  dragged(held.hold, held.from, bead_for(to, held.hold, tied), marks: tied.marks)[0].stretch
+}
+
+test "dragging any tag by a bead's width slides its mark less than an hour round the clock" {
+  for (kind, span) in [(Kind.chill, 2), (Kind.chill, 10)][..] + Pull.all.flat_map(pull => {
+    [5, 13, 20, 27, 33, 40, 41, 50, 60].map(span => (Kind.tie(pull), span))
+  }) {
+    for start in 0..120 {
+      mark = Mark { kind, stretch: Stretch { start, span } }
+      for drag in [vec2(6.0, 0.0), vec2(-6.0, 0.0), vec2(0.0, 6.0), vec2(0.0, -6.0)] {
+        moved = after_dragging_tag(mark, tag_of(mark) + drag)
+        expect Stretch.between(start, moved.start).span < 10
+      }
+    }
+  }
+}
+
+test "carrying any tag to the opposite place slides its mark half way round" (mark: Mark) {
+  expect Stretch.between(mark.stretch.start, after_dragging_tag(mark, -tag_of(mark)).start).span
+    >= 55
+}
+
+test "dropping a short mark's tag on the loop puts the mark there" (mark: Mark, to: Bead) {
+  short = Mark { ..mark, stretch: Stretch { ..mark.stretch, span: min(mark.stretch.span, 12) } }
+  expect Stretch.between(after_dragging_tag(short, limp.points[to]).middle(), to).span <= 2
 }
