@@ -12,6 +12,9 @@ const dab = 4
 // How near a press has to be, to take hold of a tag or of a mark's end.
 const finger_radius = 13.0
 
+// A wider mark has its tag too deep inside the loop to go by the nearest bead.
+const widest_shallow_mark = 12
+
 // What's held: a mark that's being drawn, or the tag or one end of a mark in the plan.
 pub type Hold = new_mark(Kind) | tag(Size) | end(Size)
 
@@ -59,8 +62,9 @@ pub fn grip_on_mark(point: Point, plan: Plan, chosen: Size?) -> Grip? {
   distances = plan.marks.map(mark => (tag_of(mark) - point).length())
   nearest = try distances.min()
   if nearest > finger_radius { return none }
-  bead = limp.nearest_bead(point)
-  Grip { hold: :tag(try distances.find(nearest)), from: bead, to: bead }
+  hold = Hold.tag(try distances.find(nearest))
+  bead = bead_for(point, hold, plan)
+  Grip { hold, from: bead, to: bead }
 }
 
 // The end that's at this point, and then the other one.
@@ -74,6 +78,10 @@ fn end_near(point: Point, stretch: Stretch) -> (Bead, Bead)? {
 // The bead that a pointer means. Two ties often share a knot, as two legs side by side do, so a
 // knot draws a new tie from one bead away.
 pub fn bead_for(point: Point, hold: Hold, plan: Plan) -> Bead {
+  if hold is :tag(index) and plan.marks[index].stretch.span > widest_shallow_mark {
+    return limp.bead_toward(point)
+  }
+
   bead = limp.nearest_bead(point)
   if hold is not :new_mark(:tie(_)) { return bead }
   knots = plan.marks.filter(mark => mark.is_tie()).flat_map(mark => mark.stretch.ends())

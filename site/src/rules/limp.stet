@@ -19,6 +19,13 @@ pub fn nearest_bead(point: Point) -> Bead {
   nearest
 }
 
+// The bead that lies in a point's direction from the middle. Deep inside the loop, this changes
+// smoothly where the nearest bead would jump from one side to the other.
+pub fn bead_toward(point: Point) -> Bead {
+  beads = List.filled_by(bead_count, bead => Bead(bead))
+  beads.max_by(bead => points[bead].normalize_or_zero().dot(point)) else panic("there are beads")
+}
+
 // A squarish oval with a few slumps in it.
 fn oval(angle: F64) -> Point {
   (sin, cos) = (angle.sin(), angle.cos())
