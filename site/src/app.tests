@@ -81,3 +81,10 @@ test "a double click does what a click does, on each button that the first click
 
   expect screen_after(steps, true) == screen_after(steps, false)
 }
+
+test "on a small phone, the little picture of the animal doesn't hide the loop" {
+  tab = open_stall()
+  tab.resize(375, 553)
+  wait(400ms)
+  expect paint_at(tab, limp.points[103]) == :amber
+}
