@@ -88,3 +88,12 @@ test "on a small phone, the little picture of the animal doesn't hide the loop" 
   wait(400ms)
   expect paint_at(tab, limp.points[103]) == :amber
 }
+
+test "every bead of the loop shows, in a window of any shape" {
+  set_time_limit(2m)
+  (width, height) = each((320, 480), (360, 560), (414, 620), (568, 300), (850, 500), (1000, 540))
+  tab = open_stall()
+  tab.resize(width, height)
+  wait(400ms)
+  expect limp.points.count(point => paint_at(tab, point) != :amber) == 0
+}
