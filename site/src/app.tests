@@ -93,6 +93,9 @@ test "every bead of the loop shows, in a window of any shape" {
   set_time_limit(2m)
   (width, height) = each((320, 480), (360, 560), (414, 620), (568, 300), (850, 500), (1000, 540))
   tab = open_stall()
+
+  // This puts away the beginner's two rings, which lie on the loop.
+  tab.press("c")
   tab.resize(width, height)
   wait(400ms)
   expect limp.points.count(point => paint_at(tab, point) != :amber) == 0

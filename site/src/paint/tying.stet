@@ -10,7 +10,7 @@ import ../rules/plan { Mark, Plan }
 import ../rules/ring { Bead }
 import ../rules/silhouette { silhouette_of }
 import ../rules/sketch
-import ./brush { Pen, fill, fill, look_through, stroke, stroke_dashed, trace_loop }
+import ./brush { Pen, fill, look_through, stroke, stroke_dashed, trace_loop }
 import ./marks
 import ./night
 import ./sugar
@@ -30,15 +30,20 @@ pub fn paint(pen: Pen, camera: Camera, tying: Tying) {
   night.paint(pen, camera.size, 0.0)
   pen.save()
   look_through(pen, camera)
-  paint_work(pen, tying)
+  paint_backdrop(pen, tying)
   pen.restore()
   silhouette = silhouette_of(tying.plan.animal).points
   if not camera.shows(silhouette) { paint_inset(pen, camera.size.x, silhouette, tying) }
+
+  // The loop comes last, so that nothing hides what the player can take hold of.
+  look_through(pen, camera)
+  paint_loop(pen, tying)
 }
 
 // A phone shows the loop close up, so the whole animal goes in a corner.
 fn paint_inset(pen: Pen, canvas_width: F64, silhouette: [Point], tying: Tying) {
   size = vec2(118.0, 100.0)
+  pen.save()
   pen.translate(canvas_width - size.x - 8.0, 8.0)
   pen.begin_path()
   pen.round_rect(0, 0, size.x, size.y, 10)
@@ -46,12 +51,17 @@ fn paint_inset(pen: Pen, canvas_width: F64, silhouette: [Point], tying: Tying) {
   stroke(pen, "#45406f", 1.0)
   pen.clip()
   look_through(pen, Camera.showing(silhouette, size, 30.0))
-  paint_work(pen, tying)
+  paint_backdrop(pen, tying)
+  paint_loop(pen, tying)
+  pen.restore()
 }
 
-fn paint_work(pen: Pen, tying: Tying) {
+fn paint_backdrop(pen: Pen, tying: Tying) {
   night.paint_silhouette(pen, tying.plan.animal)
   paint_guides(pen, tying)
+}
+
+fn paint_loop(pen: Pen, tying: Tying) {
   sugar.paint_limp(pen, limp.points)
   if tying.suggestion is some(mark) { marks.paint_suggestion(pen, mark.stretch) }
   marks.paint_limp(pen, tying.plan.marks)
