@@ -34,6 +34,7 @@ pub type Bubble {
 
 pub fn Bubble.new(plan: Plan, air: F64) -> Bubble {
   claim are_tied_as(result.anatomy.ties, plan.marks)
+  claim identical(result.anatomy, Anatomy.of(plan))
 
   Bubble {
     anatomy: Anatomy.of(plan),

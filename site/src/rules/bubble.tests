@@ -109,7 +109,9 @@ test "a loop that's all limbs, with no trunk left, still swells" {
 }
 
 // Every plan that a player could draw, with knots that cross and stretches that overlap.
-test "any plan blows a piece that's right side out and fits on a stall" (marks: List<Mark>) {
+test "any plan blows a piece that's right side out, fits on a stall and stays there" (
+  marks: List<Mark>,
+) {
   set_time_limit(2m)
   var plan = Plan(:horse)
   for mark in marks {
@@ -119,4 +121,5 @@ test "any plan blows a piece that's right side out and fits on a stall" (marks: 
   points = blown(plan.marks)
   expect area(points) > 5000.0
   expect outline.centered(points).all(point => point.length() < 900.0)
+  expect outline.center(points).length() < 900.0
 }

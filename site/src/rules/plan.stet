@@ -157,7 +157,12 @@ pub fn Plan.move(edit self, index: Size, stretch: Stretch) {
   require index < @marks.size
   claim @animal == old @animal and differ_only_at(index, @marks, old @marks)
   claim @marks[index].kind == old @marks[index].kind
-  claim @marks[index].stretch == stretch or @marks[index] == old @marks[index]
+  spec kind = old @marks[index].kind
+  spec is_free = kind.can_span(stretch.span) and every at, other in old @marks {
+    at == index or not are_twins(other, Mark { kind, stretch })
+  }
+
+  claim @marks[index].stretch == if is_free { stretch } else { old @marks[index].stretch }
 
   moved = mark_on(stretch, @marks[index].kind) else return
   if (@find_twin(moved) else index) == index { @marks[index] = moved }

@@ -1,6 +1,6 @@
 // The little show that follows a breath: the bubble swells, it's held up to the silhouette, and
 // then it goes on a stick.
-import ./anatomy { are_tied_as }
+import ./anatomy { Anatomy, are_tied_as }
 import ./bubble { Bubble, breath_frames }
 import ./likeness { overlap }
 import ./outline { Point }
@@ -27,6 +27,9 @@ pub type Show {
   // From the first frame to the last, the bubble has just the ties that the player drew.
   claim are_tied_as(@bubble.anatomy.ties, @plan.marks)
   claim @bubble.anatomy.ties.size <= @plan.animal.ties_allowed
+
+  // Their pulls and the cold sugar are worked out from this plan too, and from no other.
+  claim identical(@bubble.anatomy, Anatomy.of(@plan))
 
   // The verdict is on this plan's own bubble, once that has set.
   claim if @piece is some(piece) {
