@@ -66,6 +66,27 @@ pub const ice = css(".tools .ice")
 
 pub fn listed(tab: BrowserTab) -> List<Text> { tab.texts(css(".marks .name")) }
 
+// Each tie's pull, in the order of the list.
+pub fn pulls(tab: BrowserTab) -> List<Text> {
+  tab.texts(css(".marks .segmented [aria-pressed=true]"))
+}
+
+// Three snug ties, which blow to 56%.
+pub fn tie_mine(tab: BrowserTab) {
+  for (from, to) in [(12, 22), (36, 47), (63, 83)] { drag_beads(tab, from, to) }
+}
+
+pub const swap = "Swap with my earlier threads"
+
+// The tab has to ask for less motion, so that the master's piece is ready at once.
+pub fn borrow_masters(tab: BrowserTab) {
+  for button in ["Watch the master", "Start from these threads"] { tab.click(button) }
+}
+
+pub fn make_first_thread_snug(tab: BrowserTab) {
+  tab.click(css(".marks li:first-child button", text: "Snug"))
+}
+
 // Blows the plan, and waits until the piece is on its stick.
 pub fn blow(tab: BrowserTab, button: Str = "Blow") {
   tab.click(button)
