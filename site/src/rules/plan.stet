@@ -107,6 +107,15 @@ pub proof fn same_marks_sort_alike(plan: Plan, other: Plan) {
   permutation_sorted(plan.sorted_marks(), other.sorted_marks(), (a, b) => rank(a) < rank(b))
 }
 
+// Whether the two have exactly the same marks, in any order or direction.
+pub fn Plan.is_like(self, other: Plan) -> Bool {
+  claim result == have_same_marks(self, other)
+
+  @sorted_marks() == other.sorted_marks()
+}
+
+pub fn Plan.is_bare(self) -> Bool { @marks.is_empty() }
+
 // Only a tie between two opposite beads can run either way. This starts it from the lower one.
 pub fn Mark.drawn_forward(self) -> Mark {
   spec ends = @stretch.sorted_ends()
