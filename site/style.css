@@ -182,6 +182,10 @@ button.main {
   }
 }
 
+dialog {
+  background: var(--panel);
+}
+
 .toasts {
   --toasts-inset: 1rem 1rem auto auto;
 }

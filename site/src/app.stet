@@ -1,6 +1,8 @@
 // Tie a Sugar Horse: draw threads across a loop of warm sugar, and blow it into an animal.
 import site
+import widgets/dialog { ConfirmDialog }
 import widgets/toasts { ToastList }
+import ./bench
 import ./caption { Caption }
 import ./keys
 import ./panel { Panel }
@@ -10,6 +12,9 @@ import ./stage { Stage }
 
 // The page works from any folder of a site.
 const config = site.Config { base: "./" }
+
+// The player's earlier threads are given up only by a yes to the page's question.
+claim before bench.borrow(_, _, given_up) { given_up is none or dialog.confirm returned true }
 
 task follow_link { sharing.open_link() }
 
@@ -27,5 +32,6 @@ view Page() {
       <Panel/>
     </main>
     <ToastList/>
+    <ConfirmDialog/>
   </div>
 }

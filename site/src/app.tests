@@ -74,6 +74,10 @@ test "a double click does what a click does, on each button that the first click
     "Blow > Back to my threads > My best, 43%",
     "Watch the master",
     "Watch the master > Start from these threads",
+    "Watch the master > Start from these threads > Swap with my earlier threads",
+    "Watch the master > Start from these threads > Cut thread 1 > Swap with my earlier threads",
+    "Watch the master > Start from these threads > Cut thread 1 > Watch the master"
+      + " > Start from these threads",
   )
     .split_text(" > ")
     .list()

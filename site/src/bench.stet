@@ -1,13 +1,16 @@
-// What's on the workbench: the plan that the player is making, and its history.
+// What's on the workbench: the plan that the player is making, what's aside, and their history.
 import extra/undo
 import ./cupboard
 import ./hand
 import ./rules/animal { Animal }
 import ./rules/plan { Plan, Pull }
 import ./rules/ring { Stretch }
+import ./rules/work { Work }
 
-pub var plan = cupboard.kept.draft(cupboard.kept.latest_animal())
-pub var history = undo.History<Plan>.new()
+pub var work = cupboard.kept.work(cupboard.kept.latest_animal())
+pub var history = undo.History<Work>.new()
+
+pub live plan = @work.plan
 
 pub fn choose(animal: Animal) {
   hand.empty()
@@ -15,43 +18,64 @@ pub fn choose(animal: Animal) {
 
   // This comes first, since a save also picks up whatever other tabs have saved.
   cupboard.turn_to(animal)
-  @plan = cupboard.kept.draft(animal)
+  @work = cupboard.kept.work(animal)
   @history.clear()
 }
 
-// Every change to the plan comes through here, so each is one step to undo.
+// This is for the player's edits. It keeps nothing, so someone else's threads go through `borrow`.
 pub fn adopt(changed: Plan) {
   if changed.marks.size == @plan.marks.size { hand.let_go() } else { hand.empty() }
-  if changed == @plan { return }
-  @history.record(@plan)
+  step_to(@work.with_plan(changed))
+}
+
+// Returns false if that would drop earlier threads other than those that were given up.
+pub fn borrow(taken: Plan, is_from_link: Bool, given_up: Plan?) -> Bool {
+  hand.empty()
+  var changed = copy @work
+  if not changed.borrow(taken, is_from_link, given_up) { return false }
+  step_to(changed)
+  true
+}
+
+pub fn swap() {
+  hand.empty()
+  var changed = copy @work
+  changed.swap()
+  step_to(changed)
+}
+
+// Every change to the work comes through here, so each is one step to undo.
+fn step_to(changed: Work) {
+  if changed == @work { return }
+  @history.record(@work)
   keep(changed)
 }
 
 pub fn take_back() {
   hand.empty()
-  var changed = copy @plan
+  var changed = copy @work
   if @history.undo(edit changed) { keep(changed) }
 }
 
 pub fn redo() {
   hand.empty()
-  var changed = copy @plan
+  var changed = copy @work
   if @history.redo(edit changed) { keep(changed) }
 }
 
 // A tab that was frozen may have missed another's threads, and then those win.
-fn keep(changed: Plan) {
-  shown = replace(edit @plan, changed)
+fn keep(changed: Work) {
+  shown = replace(edit @work, changed)
   cupboard.revise(shown, changed)
   catch_up()
 }
 
 // Takes up the threads that another tab has saved. The history goes, or Undo would erase them.
 pub fn catch_up() {
-  saved = cupboard.kept.draft(@plan.animal)
-  if saved == @plan { return }
+  saved = cupboard.kept.work(@plan.animal)
+  if saved == @work { return }
   hand.empty()
-  @plan = saved
+  @work = saved
   @history.clear()
 }
 

@@ -1,6 +1,7 @@
 import test_tabs { BrowserTab, css, wait }
 import ./helpers {
-  borrow_masters, knots, listed, make_first_thread_snug, open_stall, pulls, swap, tie_mine,
+  borrow_masters, drag_beads, knots, listed, make_first_thread_snug, open_stall, pulls, swap_button,
+  tie_mine,
 }
 
 with test_tabs
@@ -9,8 +10,8 @@ const masters_pulls: List<Text> = ["Tight", "Snug", "Tight", "Snug", "Snug", "Sl
 const question = css("dialog")
 
 fn has_mine(tab: BrowserTab) -> Bool {
-  wait(400ms)
-  knots(tab) == [12, 22, 36, 47, 63, 83] and pulls(tab) == ["Snug", "Snug", "Snug"]
+  listed(tab) == ["Limb 5 o'clock", "Limb 7 o'clock", "Limb 10 o'clock"]
+    and pulls(tab) == ["Snug", "Snug", "Snug"]
 }
 
 fn has_masters(tab: BrowserTab, first_pull: Text = "Tight") -> Bool {
@@ -30,21 +31,23 @@ test "my threads outlast a borrowing, a look at the swan and a reload" {
   tab = open_borrowed()
   for animal in ["Swan", "Horse"] { tab.click(animal) }
   tab.reload()
-  expect has_masters(tab) and tab.is_visible(swap)
-  tab.click(swap)
-  expect has_mine(tab) and not tab.is_visible(swap)
+  expect has_masters(tab) and tab.is_visible(swap_button)
+  tab.click(swap_button)
+  expect has_mine(tab) and not tab.is_visible(swap_button)
+  wait(400ms)
+  expect knots(tab) == [12, 22, 36, 47, 63, 83]
 }
 
 test "a swap keeps the master's marks once I've changed one, and so does undoing it" {
   tab = open_borrowed()
   make_first_thread_snug(tab)
-  tab.click(swap)
+  tab.click(swap_button)
   expect has_mine(tab)
   tab.click("Undo")
   tab.reload()
   expect has_masters(tab, first_pull: "Snug")
-  tab.click(swap)
-  expect has_mine(tab) and tab.is_visible(swap)
+  tab.click(swap_button)
+  expect has_mine(tab) and tab.is_visible(swap_button)
 }
 
 test "the page asks before it drops what's aside, and a no changes nothing" {
@@ -57,7 +60,7 @@ test "the page asks before it drops what's aside, and a no changes nothing" {
   expect not tab.is_visible(question) and tab.stored(:local, "sugar-horse") == saved
   tab.click("Back to my threads")
   expect has_masters(tab, first_pull: "Snug")
-  tab.click(swap)
+  tab.click(swap_button)
   expect has_mine(tab)
 }
 
@@ -67,6 +70,52 @@ test "a yes sets the loop's threads aside, in place of the earlier ones" {
   borrow_masters(tab)
   tab.click("Drop them")
   expect has_masters(tab) and tab.is_focused("Blow")
-  tab.click(swap)
-  expect has_masters(tab, first_pull: "Snug") and not tab.is_visible(swap)
+  tab.click(swap_button)
+  expect has_masters(tab, first_pull: "Snug") and not tab.is_visible(swap_button)
+}
+
+test "one undo takes back a borrowing and what it dropped, and one redo does it again" {
+  tab = open_borrowed()
+  make_first_thread_snug(tab)
+  borrow_masters(tab)
+  tab.click("Drop them")
+  tab.click("Undo")
+  is_redone = each(false, true)
+  if is_redone { tab.click("Redo") }
+  tab.reload()
+  expect has_masters(tab, first_pull: if is_redone { "Tight" } else { "Snug" })
+  tab.click(swap_button)
+  expect if is_redone { has_masters(tab, first_pull: "Snug") } else { has_mine(tab) }
+}
+
+test "each animal has its own threads aside" {
+  tab = open_borrowed()
+  tab.click("Swan")
+  expect not tab.is_visible(swap_button)
+  drag_beads(tab, 25, 35, animal: :swan)
+  borrow_masters(tab)
+  tab.click(swap_button)
+  expect listed(tab) == ["Limb 6 o'clock"]
+  tab.click("Horse")
+  tab.click(swap_button)
+  expect has_mine(tab)
+}
+
+test "starting from my best piece sets the loop's threads aside too" {
+  tab = open_stall()
+  tab.set_reduced_motion(true)
+  tie_mine(tab)
+  for button in ["Blow", "Back to my threads", "Start over"] { tab.click(button) }
+  drag_beads(tab, 25, 35)
+  for button in ["My best, 56%", "Start from these threads", swap_button] { tab.click(button) }
+  expect listed(tab) == ["Limb 6 o'clock"]
+  tab.click(swap_button)
+  expect has_mine(tab)
+}
+
+test "a swap lets go of the chosen mark, and passes the focus on if its button goes" {
+  tab = open_borrowed()
+  tab.click("Adjust 9")
+  tab.click(swap_button)
+  expect has_mine(tab) and tab.count(css(".marks .chosen")) == 0 and tab.is_focused("Blow")
 }

@@ -3,7 +3,7 @@
 import json { Json }
 import random
 import test_tabs { BrowserTab, css, wait }
-import ./helpers { drag_beads, listed, open_stall, swap }
+import ./helpers { drag_beads, listed, open_stall, swap_button }
 import ./rules/recipe
 
 with test_tabs
@@ -54,7 +54,7 @@ fn saved_loop(tab: BrowserTab) -> Marks {
   marks_in(saved.drafts.get("horse") else "")
 }
 
-fn start_from(tab: BrowserTab, edit game: Game, marks: Marks, is_from_link: Bool, agrees: Bool) {
+fn press_start(tab: BrowserTab, edit game: Game, marks: Marks, is_from_link: Bool, agrees: Bool) {
   next = game.now.after_taking(marks, is_from_link)
   earlier = game.now.aside
   must_ask = not earlier.is_empty() and earlier != next.aside and earlier != next.on_loop
@@ -79,7 +79,7 @@ fn play(tab: BrowserTab, edit game: Game, step: Step, edit chance: random.Rng) {
     :start_over => if not tab.is_disabled("Start over") { tab.click("Start over") }
     :master => {
       tab.click("Watch the master")
-      start_from(tab, edit game, masters_marks(), false, chance.below(3) > 0)
+      press_start(tab, edit game, masters_marks(), false, chance.below(3) > 0)
     }
     :link => {
       Model { on_loop, aside, friends } = copy game.now
@@ -88,10 +88,10 @@ fn play(tab: BrowserTab, edit game: Game, step: Step, edit chance: random.Rng) {
       tab.visit("/?animal=horse&threads={marks.reversed().join("-")}")
       wait(600ms)
       game = Game { now: game.now }
-      start_from(tab, edit game, marks, true, chance.below(3) > 0)
+      press_start(tab, edit game, marks, true, chance.below(3) > 0)
     }
     :swap => if game.now.can_swap() {
-      tab.click(swap)
+      tab.click(swap_button)
       game.go_to(game.now.after_swap())
     }
     :undo => {
@@ -126,6 +126,6 @@ test "whatever is borrowed, swapped or undone, the page keeps the threads that t
   for step in steps {
     play(tab, edit game, step, edit chance)
     expect saved_loop(tab) == game.now.on_loop and listed(tab).size == game.now.on_loop.size
-    expect tab.is_visible(swap) == game.now.can_swap()
+    expect tab.is_visible(swap_button) == game.now.can_swap()
   }
 }

@@ -4,7 +4,7 @@ import ./bench
 import ./rules/animal { Animal }
 import ./rules/keepsakes { Best, Keepsakes }
 import ./rules/piece { Piece }
-import ./rules/plan { Plan }
+import ./rules/work { Work }
 
 live slot = storage.slot("sugar-horse", Keepsakes(), on.outside_change: bench.catch_up())
 
@@ -12,7 +12,7 @@ pub live kept = @slot.value
 
 pub fn turn_to(animal: Animal) { @slot.change(it => it.turn_to(animal)) }
 
-pub fn revise(shown: Plan, changed: Plan) { @slot.change(it => it.revise(shown, changed)) }
+pub fn revise(shown: Work, changed: Work) { @slot.change(it => it.revise(shown, changed)) }
 
 pub fn offer(piece: Piece) {
   @slot.change(it => it.offer(piece.plan.animal, Best.of(piece)))

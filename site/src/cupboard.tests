@@ -1,6 +1,6 @@
 import random
 import test_tabs { BrowserTab, css, wait }
-import ./helpers { drag_beads, knots, listed, open_stall, point_to }
+import ./helpers { borrow_masters, drag_beads, knots, listed, open_stall, point_to, swap_button }
 import ./rules/limp
 import ./rules/animal { Animal }
 
@@ -86,7 +86,7 @@ test "an undo in one tab doesn't erase the threads that another has tied since" 
 }
 
 // Every way to change the marks.
-type Edit = tie | cut | start_over | undo | redo | borrow
+type Edit = tie | cut | start_over | undo | redo | borrow | swap
 
 fn make(tab: BrowserTab, how: Edit, start: Int) {
   match how {
@@ -95,7 +95,11 @@ fn make(tab: BrowserTab, how: Edit, start: Int) {
     :start_over => if not tab.is_disabled("Start over") { tab.click("Start over") }
     :undo => tab.press("ctrl+z")
     :redo => tab.press("ctrl+shift+z")
-    :borrow => for button in ["Watch the master", "Start from these threads"] { tab.click(button) }
+    :borrow => {
+      borrow_masters(tab)
+      if tab.is_visible("Drop them") { tab.click("Drop them") }
+    }
+    :swap => if tab.is_visible(swap_button) { tab.click(swap_button) }
   }
 
   wait(600ms)
@@ -110,6 +114,7 @@ test "whichever of three tabs changes the marks, they all show what's saved" {
   for how in edits {
     make(tabs[chance.below(3)], how, chance.below(110))
     expect tabs.all(tab => listed(tab) == listed(tabs[0]))
+    expect tabs.all(tab => tab.is_visible(swap_button) == tabs[0].is_visible(swap_button))
   }
 
   expect listed(open_stall()) == listed(tabs[0])
@@ -119,12 +124,54 @@ test "no change in a tab that slept replaces threads that it hasn't shown" {
   set_time_limit(2m)
   tab = open_stall()
   tab.set_reduced_motion(true)
+  tab.store(:local, "sugar-horse", `{"asides":{"horse":"snug.5.10"}}`)
   for start in [55, 85] { drag_beads(tab, start, start + 10) }
   tab.click("Undo")
   drafts = `"horse":"snug.25.10"`
   tab.store(:local, "sugar-horse", saved_with(drafts), is_heard: false)
   make(tab, each(Edit.all), 100)
   expect has_saved(tab, drafts) and listed(tab) == ["Limb 6 o'clock"]
+}
+
+test "no change in a tab that slept replaces threads that were set aside meanwhile" {
+  set_time_limit(2m)
+  tab = open_stall()
+  tab.set_reduced_motion(true)
+  tab.store(:local, "sugar-horse", `{"asides":{"horse":"snug.5.10"}}`)
+  for start in [55, 85] { drag_beads(tab, start, start + 10) }
+  tab.click("Undo")
+  newer = `{"drafts":{"horse":"snug.55.10"},"asides":{"horse":"snug.25.10"}}`
+  tab.store(:local, "sugar-horse", newer, is_heard: false)
+  make(tab, each(Edit.all), 100)
+  expect listed(tab) == ["Limb 9 o'clock"] and tab.is_disabled("Undo")
+  tab.click(swap_button)
+  expect listed(tab) == ["Limb 6 o'clock"]
+}
+
+test "a yes doesn't drop threads that another tab set aside while the question was open" {
+  (first, second) = (open_stall(), open_stall())
+  first.set_reduced_motion(true)
+  drag_beads(first, 25, 35)
+  borrow_masters(first)
+  first.click("Start over")
+  drag_beads(first, 55, 65)
+  borrow_masters(first)
+  second.click(swap_button)
+  first.click("Drop them")
+  expect first.is_visible("Another tab changed your threads, so nothing was dropped.")
+  expect listed(first) == ["Limb 6 o'clock"]
+  first.click(swap_button)
+  expect listed(first) == ["Limb 9 o'clock"]
+}
+
+test "a save from before threads could be set aside opens with nothing aside" {
+  tab = open_stall()
+  best = `{"recipe":"","likeness":50,"outline":[{"x":0,"y":0},{"x":90,"y":0},{"x":0,"y":90}]}`
+  before = `{"latest":"horse","drafts":{"horse":"snug.25.10"},"bests":{"horse":` + best + `}}`
+  tab.store(:local, "sugar-horse", before)
+  tab.reload()
+  expect listed(tab) == ["Limb 6 o'clock"] and tab.is_visible("My best, 50%")
+  expect not tab.is_visible(swap_button)
 }
 
 test "work on another animal in another tab leaves this one's gesture and its undo alone" {

@@ -76,7 +76,7 @@ pub fn tie_mine(tab: BrowserTab) {
   for (from, to) in [(12, 22), (36, 47), (63, 83)] { drag_beads(tab, from, to) }
 }
 
-pub const swap = "Swap with my earlier threads"
+pub const swap_button = "Swap with my earlier threads"
 
 // The tab has to ask for less motion, so that the master's piece is ready at once.
 pub fn borrow_masters(tab: BrowserTab) {

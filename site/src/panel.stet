@@ -1,6 +1,7 @@
 // The side panel, which has the tools before a breath and the verdict after it.
 import icons { Icon }
 import ./bench
+import ./borrowing
 import ./breath { Maker }
 import ./cupboard
 import ./rules/plan { Plan }
@@ -15,13 +16,6 @@ live is_swelling = breath.show is some(show) and show.piece is none
 fn press_main_button(event: PointerEvent) {
   if @is_swelling or event.click_count > 1 { return }
   if breath.show is none { breath.blow(bench.plan) } else { breath.put_down() }
-}
-
-// Undo brings the player's own threads back.
-fn borrow(plan: Plan) {
-  bench.adopt(plan)
-  breath.put_down()
-  Window.focus("main")
 }
 
 // The button that was pressed is about to go, so the focus moves to the one that stays.
@@ -41,7 +35,9 @@ pub view Panel() {
       <Verdict piece={piece} byline={breath.maker.byline}/>
       <Sharing show={show}/>
       if breath.maker != :player {
-        <button class="quiet" on.click={borrow(piece.plan)}>"Start from these threads"</button>
+        <button class="quiet" on.click={borrowing.start_from(piece.plan, breath.maker)}>
+          "Start from these threads"
+        </button>
       }
     }
 

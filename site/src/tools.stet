@@ -1,6 +1,7 @@
 // The panel that's shown while the player is tying.
 import icons { Icon }
 import ./bench
+import ./borrowing { SwapButton }
 import ./hand { Tool }
 import ./mark_list { MarkList }
 import ./rules/plan { chills_allowed }
@@ -20,6 +21,9 @@ pub view Tools() {
     </ToolButton>
   </div>
   <MarkList/>
+
+  // This comes and goes with Undo and Redo, so below them it would move them from under the pointer.
+  <SwapButton/>
   <div class="edits">
     <button
       class="ghost small"

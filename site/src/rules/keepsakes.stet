@@ -1,4 +1,4 @@
-// What's kept between visits: each animal's unfinished plan, and the best piece that was blown of
+// What's kept between visits: each animal's unfinished work, and the best piece that was blown of
 // it.
 import json { Json }
 import ./animal { Animal }
@@ -7,6 +7,7 @@ import ./outline { Corner, Point }
 import ./piece { Piece }
 import ./plan { Plan }
 import ./recipe
+import ./work { Work }
 
 // The outline is kept too, so that the shelf can be drawn without blowing six pieces first.
 pub data Best { recipe: Text, likeness: Percent, outline: List<Corner> }
@@ -27,6 +28,8 @@ pub type Keepsakes {
   latest: Text = "horse",
   drafts: Map<Text, Text> = Map(),
   bests: Map<Text, Best> = Map(),
+  asides: Map<Text, Text> = Map(),
+  friends: Map<Text, Text> = Map(),
 }
 
 pub Keepsakes is Json
@@ -36,31 +39,51 @@ pub fn Keepsakes.new() -> Keepsakes { Keepsakes {} }
 pub fn Keepsakes.latest_animal(self) -> Animal { Animal.from_name(@latest) else :horse }
 
 pub fn Keepsakes.turn_to(edit self, animal: Animal) {
-  claim identical(@drafts, old @drafts) and identical(@bests, old @bests)
+  claim identical(self, Keepsakes { ..old self, latest: @latest })
 
   @latest = animal.name
 }
 
-pub fn Keepsakes.draft(self, animal: Animal) -> Plan {
-  claim result.animal == animal
+pub fn Keepsakes.work(self, animal: Animal) -> Work {
+  claim result.plan.animal == animal
 
-  recipe.parse(animal, @drafts.get(animal.name) else "") else Plan(animal)
+  Work(plan_in(@drafts, animal), plan_in(@asides, animal), plan_in(@friends, animal))
 }
 
-// Keeps a change to the plan that the player was shown, unless another tab has replaced that plan.
-pub fn Keepsakes.revise(edit self, shown: Plan, changed: Plan) {
-  spec is_current = (old self).draft(changed.animal) == shown
-  claim if is_current { @drafts.get(changed.animal.name) == recipe.write(changed) }
+fn plan_in(recipes: Map<Text, Text>, animal: Animal) -> Plan {
+  recipe.parse(animal, recipes.get(animal.name) else "") else Plan(animal)
+}
+
+// Keeps a change to the work that the player was shown, unless another tab has replaced that work.
+pub fn Keepsakes.revise(edit self, shown: Work, changed: Work) {
+  spec edited = changed.plan.animal.name
+  spec is_current = (old self).work(changed.plan.animal) == shown
+  spec moves_aside = is_current and changed.aside != shown.aside
+  spec takes_link = is_current and changed.friends != shown.friends
+  claim if is_current { @drafts.get(edited) == recipe.write(changed.plan) }
+  claim if moves_aside { @asides.get(edited) == recipe.write(changed.aside) }
+  claim if takes_link { @friends.get(edited) == recipe.write(changed.friends) }
   claim identical(@bests, old @bests)
 
   // No saved threads are lost, except those that the player saw and changed.
   claim every name, before in old @drafts {
-    @drafts.get(name) == before or (name == changed.animal.name and is_current)
+    @drafts.get(name) == before or (name == edited and is_current)
   }
 
-  if @draft(changed.animal) != shown { return }
-  @latest = changed.animal.name
-  @drafts[changed.animal.name] = recipe.write(changed)
+  claim every name, before in old @asides {
+    @asides.get(name) == before or (name == edited and moves_aside)
+  }
+
+  claim every name, before in old @friends {
+    @friends.get(name) == before or (name == edited and takes_link)
+  }
+
+  animal = changed.plan.animal
+  if @work(animal) != shown { return }
+  @latest = animal.name
+  @drafts[animal.name] = recipe.write(changed.plan)
+  if changed.aside != shown.aside { @asides[animal.name] = recipe.write(changed.aside) }
+  if changed.friends != shown.friends { @friends[animal.name] = recipe.write(changed.friends) }
 }
 
 pub fn Keepsakes.best(self, animal: Animal) -> Best? { try @bests.get(animal.name) }
@@ -71,7 +94,7 @@ pub fn Keepsakes.offer(edit self, animal: Animal, piece: Best) {
     (old @bests).get(animal.name).map(best => piece.likeness > best.likeness) else true
   claim if is_better { @bests.get(animal.name) == piece }
   claim @best(animal) is some(kept) and kept.likeness >= piece.likeness
-  claim identical(@drafts, old @drafts)
+  claim identical(self, Keepsakes { ..old self, bests: @bests })
 
   // No piece on the shelf is ever lost, except to a better one of the same animal.
   claim every name, before in old @bests {

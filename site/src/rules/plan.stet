@@ -111,6 +111,7 @@ pub proof fn same_marks_sort_alike(plan: Plan, other: Plan) {
 pub fn Plan.is_like(self, other: Plan) -> Bool {
   claim result == have_same_marks(self, other)
 
+  proof if have_same_marks(self, other) { same_marks_sort_alike(self, other) }
   @sorted_marks() == other.sorted_marks()
 }
 

@@ -48,7 +48,11 @@ fn parse_mark(text: Str) -> Mark? {
 }
 
 // How the stall's old master ties each animal. A beginner is shown the first tie.
-pub fn masters(animal: Animal) -> Plan {
+pub fn masters(animal: Animal) -> Plan { masters_plans[Int(animal)] }
+
+const masters_plans: List<Plan> = Animal.all.map(read_masters)
+
+fn read_masters(animal: Animal) -> Plan {
   parse(animal, masters_text(animal)) else panic("the master's recipe breaks the rules")
 }
 
