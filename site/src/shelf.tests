@@ -1,5 +1,8 @@
 import test_tabs { BrowserTab, css, wait }
-import ./helpers { blow, drag_beads, knots, likeness, listed, open_stall, stage }
+import ./helpers {
+  blow, borrow_masters, drag_beads, knots, likeness, listed, make_first_thread_snug, open_stall,
+  stage, swap_button, tie_mine,
+}
 
 with test_tabs
 
@@ -53,11 +56,53 @@ test "a better piece takes the place of the one on the shelf" {
   tab.set_reduced_motion(true)
   tab.click("Blow")
   expect horse_label(tab) == "Horse, best 47%"
-  for button in ["Back to my threads", "Watch the master", "Start from these threads", "Blow"] {
-    tab.click(button)
-  }
+  tab.click("Back to my threads")
+  tie_mine(tab)
+  tab.click("Blow")
+  expect horse_label(tab) == "Horse, best 56%"
+}
 
-  expect horse_label(tab) == "Horse, best 81%"
+const makes_it_yours = "Borrowed pieces stay off the shelf. Changing a mark makes it yours."
+
+test "the master's marks blow his piece, which stays off the shelf until a mark is changed" {
+  tab = open_stall()
+  tab.set_reduced_motion(true)
+  tie_mine(tab)
+  for button in ["Blow", "Back to my threads"] { tab.click(button) }
+  borrow_masters(tab)
+  tab.click("Blow")
+  expect horse_label(tab) == "Horse, best 56%" and tab.count(css(".shelf .won")) == 1
+  expect likeness(tab) == ["81%"] and tab.count(css(".verdict .won")) == 3
+  expect tab.is_visible("The old master's piece") and tab.is_visible(makes_it_yours)
+
+  tab.click("Back to my threads")
+  make_first_thread_snug(tab)
+  tab.click("Blow")
+  expect likeness(tab) == ["79%"] and tab.is_visible("Your piece")
+  expect not tab.is_visible(makes_it_yours)
+  expect horse_label(tab) == "Horse, best 79%" and tab.count(css(".shelf .won")) == 3
+}
+
+test "a friend's marks are still theirs after a reload, and aren't set aside in place of mine" {
+  tab = open_stall()
+  tab.set_reduced_motion(true)
+  tie_mine(tab)
+  mine = listed(tab)
+  tab.visit(
+    "/?animal=horse&threads=snug.3.9-snug.14.10-snug.36.11-snug.47.9-snug.62.22-snug.106.12"
+  )
+  tab.click("Start from these threads")
+  tab.reload()
+  tab.click("Blow")
+  expect horse_label(tab) == "Horse" and tab.count(css(".shelf .candy")) == 0
+  expect likeness(tab) == ["64%"]
+  expect tab.is_visible("A friend's piece") and tab.is_visible(makes_it_yours)
+
+  tab.click("Back to my threads")
+  borrow_masters(tab)
+  expect not tab.is_visible(css("dialog")) and listed(tab).size == 9
+  tab.click(swap_button)
+  expect listed(tab) == mine
 }
 
 test "two tabs that blow at the same time both get their piece on the shelf" {
