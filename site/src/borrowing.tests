@@ -3,7 +3,7 @@
 import json { Json }
 import random
 import test_tabs { BrowserTab, css, wait }
-import ./helpers { drag_beads, listed, open_stall, swap_button }
+import ./helpers { drag_beads, likeness, listed, open_stall, swap_button }
 import ./rules/recipe
 
 with test_tabs
@@ -29,6 +29,11 @@ fn Model.after_taking(self, marks: Marks, is_from_link: Bool) -> Model {
     aside: if @has_own_on_loop() and marks != @on_loop { @on_loop } else { @aside },
     friends: if is_from_link and not repeats_own { marks } else { @friends },
   }
+}
+
+fn Model.byline(self) -> Text {
+  if @on_loop == masters_marks() { return "The old master's piece" }
+  if @on_loop.is_empty() or @has_own_on_loop() { "Your piece" } else { "A friend's piece" }
 }
 
 fn Model.can_swap(self) -> Bool { not @aside.is_empty() and @aside != @on_loop }
@@ -65,6 +70,22 @@ fn press_start(tab: BrowserTab, edit game: Game, marks: Marks, is_from_link: Boo
   }
 
   if agrees or not must_ask { game.go_to(next) } else { tab.click("Back to my threads") }
+}
+
+// The likeness of the horse on the shelf, such as "56%".
+fn shelved(tab: BrowserTab) -> Text? {
+  try tab.name_of(css(".shelf button:first-child")).strip_prefix("Horse, best ")
+}
+
+fn blow_loop(tab: BrowserTab, model: Model) {
+  before = shelved(tab)
+  tab.click("Blow")
+
+  // These all have two digits, so they compare as text.
+  best = max(before else "", likeness(tab)[0])
+  expect shelved(tab) == if model.byline() == "Your piece" { some(best) } else { before }
+  expect tab.texts(css(".byline")) == [model.byline()]
+  tab.click("Back to my threads")
 }
 
 type Step = tie | cut | start_over | master | link | swap | undo | redo | reload | other_animal
@@ -112,6 +133,21 @@ fn play(tab: BrowserTab, edit game: Game, step: Step, edit chance: random.Rng) {
   // What an ordinary edit does to the loop is tested elsewhere.
   if step is :tie | :cut | :start_over {
     game.go_to(Model { ..game.now, on_loop: saved_loop(tab) })
+  }
+}
+
+test "whatever has been borrowed, only the player's own marks bear their name or reach the shelf" {
+  set_time_limit(3m)
+  var chance = random.new(each(0..2)), game = Game {}
+  var steps: List<Step> = [
+    :tie, :cut, :master, :link, :link, :link, :swap, :undo, :undo, :redo, :reload,
+  ]
+  chance.shuffle(edit steps)
+  tab = open_stall()
+  tab.set_reduced_motion(true)
+  for step in [Step.tie] + steps {
+    play(tab, edit game, step, edit chance)
+    blow_loop(tab, game.now)
   }
 }
 

@@ -2,7 +2,7 @@
 import storage
 import ./bench
 import ./rules/animal { Animal }
-import ./rules/keepsakes { Best, Keepsakes }
+import ./rules/keepsakes { Keepsakes }
 import ./rules/piece { Piece }
 import ./rules/work { Work }
 
@@ -14,6 +14,4 @@ pub fn turn_to(animal: Animal) { @slot.change(it => it.turn_to(animal)) }
 
 pub fn revise(shown: Work, changed: Work) { @slot.change(it => it.revise(shown, changed)) }
 
-pub fn offer(piece: Piece) {
-  @slot.change(it => it.offer(piece.plan.animal, Best.of(piece)))
-}
+pub fn offer(piece: Piece) { @slot.change(it => it.offer(piece)) }

@@ -88,13 +88,20 @@ pub fn Keepsakes.revise(edit self, shown: Work, changed: Work) {
 
 pub fn Keepsakes.best(self, animal: Animal) -> Best? { try @bests.get(animal.name) }
 
-// Keeps the piece if it's the first of its animal, or a better likeness than the best.
-pub fn Keepsakes.offer(edit self, animal: Animal, piece: Best) {
+// Keeps a piece of the player's own, if it's the first of its animal or a better likeness than the
+// best.
+pub fn Keepsakes.offer(edit self, blown: Piece) {
+  spec animal = blown.plan.animal
+  spec piece = Best.of(blown)
+  spec is_own = not (old self).work(animal).is_borrowed(blown.plan)
   spec is_better =
     (old @bests).get(animal.name).map(best => piece.likeness > best.likeness) else true
-  claim if is_better { @bests.get(animal.name) == piece }
-  claim @best(animal) is some(kept) and kept.likeness >= piece.likeness
+  claim if is_own and is_better { @bests.get(animal.name) == piece }
+  claim if is_own { @best(animal) is some(kept) and kept.likeness >= piece.likeness }
   claim identical(self, Keepsakes { ..old self, bests: @bests })
+
+  // A piece from borrowed marks never changes the shelf.
+  claim is_own or identical(@bests, old @bests)
 
   // No piece on the shelf is ever lost, except to a better one of the same animal.
   claim every name, before in old @bests {
@@ -102,6 +109,6 @@ pub fn Keepsakes.offer(edit self, animal: Animal, piece: Best) {
       or (name == animal.name and piece.likeness > before.likeness and @bests.get(name) == piece)
   }
 
-  if @best(animal) is some(best) and best.likeness >= piece.likeness { return }
-  @bests[animal.name] = piece
+  if @best(blown.plan.animal) is some(best) and best.likeness >= blown.likeness() { return }
+  @bests[blown.plan.animal.name] = Best.of(blown)
 }
