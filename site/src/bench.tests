@@ -88,6 +88,24 @@ test "one undo takes back a borrowing and what it dropped, and one redo does it 
   expect if is_redone { has_masters(tab, first_pull: "Snug") } else { has_mine(tab) }
 }
 
+test "undoing a borrowing from a link puts back which marks are borrowed" {
+  tab = open_stall()
+  tab.set_reduced_motion(true)
+  for threads in ["snug.25.10", "snug.55.10"] {
+    tab.visit("/?animal=horse&threads={threads}")
+    tab.click("Start from these threads")
+  }
+
+  tab.click("Undo")
+  tab.reload()
+  tab.click("Blow")
+  expect tab.is_visible("A friend's piece")
+  for button in ["Back to my threads", "Start over"] { tab.click(button) }
+  drag_beads(tab, 55, 65)
+  tab.click("Blow")
+  expect tab.is_visible("Your piece")
+}
+
 test "each animal has its own threads aside" {
   tab = open_borrowed()
   tab.click("Swan")

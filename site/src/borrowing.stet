@@ -3,8 +3,9 @@ import icons { Icon }
 import widgets/dialog
 import widgets/toasts
 import ./bench
-import ./breath { Maker }
+import ./breath
 import ./rules/plan { Plan }
+import ./rules/work { Maker }
 
 pub action start_from(plan: Plan, maker: Maker) {
   skip if running

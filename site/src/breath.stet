@@ -4,16 +4,12 @@ import ./hand
 import ./rules/piece { Piece }
 import ./rules/plan { Plan }
 import ./rules/show { Show, show_seconds }
-
-// Whose plan is being blown. Only a new piece of the player's own can go on the shelf.
-pub table Maker | byline: Str {
-  player        | "Your piece"
-  shelf         | "Your best piece"
-  master        | "The old master's piece"
-  friend        | "A friend's piece"
-}
+import ./rules/work { Maker }
 
 pub var maker = Maker.player
+
+// Whether the plan came from the loop, where it may be a borrowed one, or is only being watched.
+pub var is_from_loop = true
 
 // This is none while the player is tying.
 pub var show: Show? = none
@@ -26,7 +22,8 @@ pub action blow(plan: Plan, by: Maker = :player) {
 
   hand.empty()
   Window.scroll_into_view("stage")
-  @maker = by
+  @is_from_loop = by == :player
+  @maker = if @is_from_loop { cupboard.maker_of(plan) } else { by }
   @show = Show(plan)
   if Window.matches_media("(prefers-reduced-motion: reduce)") { advance(show_seconds) }
 
@@ -43,12 +40,17 @@ pub action blow(plan: Plan, by: Maker = :player) {
 fn advance(seconds: F64) {
   was_set = @show?.piece is not none
   if edit @show is some(playing) { playing.advance(seconds) }
-  if @maker == :player and not was_set and @show?.piece is some(piece) { cupboard.offer(piece) }
+  if @maker == :player and not was_set and @show?.piece is some(piece) {
+    cupboard.offer(piece)
+
+    // Another tab may have borrowed these very marks meanwhile, and then the piece was refused.
+    @maker = cupboard.maker_of(piece.plan)
+  }
 }
 
 pub fn put_down() {
   blow.stop()
-  if @show.take()?.piece is some(piece) and @maker == :player { @last_try = piece }
+  if @show.take()?.piece is some(piece) and @is_from_loop { @last_try = piece }
 }
 
 pub fn clear_away() {

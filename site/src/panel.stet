@@ -2,10 +2,11 @@
 import icons { Icon }
 import ./bench
 import ./borrowing
-import ./breath { Maker }
+import ./breath
 import ./cupboard
 import ./rules/plan { Plan }
 import ./rules/recipe
+import ./rules/work { Maker }
 import ./sharing { Sharing }
 import ./tools { Tools }
 import ./verdict { Verdict }
@@ -32,9 +33,13 @@ pub view Panel() {
     }
     if @is_swelling { <p class="swelling">"Pffff…"</p> }
     if breath.show is some(show) and show.piece is some(piece) {
-      <Verdict piece={piece} byline={breath.maker.byline}/>
+      <Verdict
+        piece={piece}
+        byline={breath.maker.byline}
+        is_borrowed={breath.is_from_loop and breath.maker != :player}
+      />
       <Sharing show={show}/>
-      if breath.maker != :player {
+      if not breath.is_from_loop {
         <button class="quiet" on.click={borrowing.start_from(piece.plan, breath.maker)}>
           "Start from these threads"
         </button>

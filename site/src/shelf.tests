@@ -105,6 +105,33 @@ test "a friend's marks are still theirs after a reload, and aren't set aside in 
   expect listed(tab) == mine
 }
 
+test "a friend's piece stays theirs, though another tab takes a new link while it's blown" {
+  (first, second) = (open_stall(), open_stall())
+  second.set_reduced_motion(true)
+  second.visit("/?animal=horse&threads=snug.25.10")
+  second.click("Start from these threads")
+
+  // This setting is the whole browser's, and only the first tab's breath is to take time.
+  first.set_reduced_motion(false)
+  first.click("Blow")
+  second.set_reduced_motion(true)
+  second.visit("/?animal=horse&threads=snug.55.10")
+  second.click("Start from these threads")
+  expect likeness(first) == []
+  wait(4s)
+  expect first.is_visible("A friend's piece") and horse_label(first) == "Horse"
+}
+
+test "a tab that slept through a borrowing doesn't shelve those marks" {
+  tab = open_stall()
+  tab.set_reduced_motion(true)
+  drag_beads(tab, 25, 35)
+  newer = `{"drafts":{"horse":"snug.25.10"},"friends":{"horse":"snug.25.10"}}`
+  tab.store(:local, "sugar-horse", newer, is_heard: false)
+  tab.click("Blow")
+  expect tab.is_visible("A friend's piece") and horse_label(tab) == "Horse"
+}
+
 test "two tabs that blow at the same time both get their piece on the shelf" {
   (first, second) = (open_stall(), open_stall())
   second.click("Swan")

@@ -22,7 +22,7 @@ pub view Tools() {
   </div>
   <MarkList/>
 
-  // This comes and goes with Undo and Redo, so below them it would move them from under the pointer.
+  // This comes and goes, so if it were below Undo, it would move that from under the pointer.
   <SwapButton/>
   <div class="edits">
     <button

@@ -4,7 +4,7 @@ import ./rules/animal { Animal }
 import ./rules/piece { Piece, star_marks }
 import ./rules/silhouette { silhouette_of }
 
-pub view Verdict(piece: Piece, byline: Str) {
+pub view Verdict(piece: Piece, byline: Str, is_borrowed: Bool) {
   live animal = piece.plan.animal
 
   <section class="verdict" aria-label="Verdict">
@@ -14,6 +14,9 @@ pub view Verdict(piece: Piece, byline: Str) {
     <Stars count={piece.stars()}/>
     if star_marks(@animal).get(piece.stars()) is some(next) {
       <p class="next muted">"The next star is at {next}%."</p>
+    }
+    if is_borrowed {
+      <p>"Borrowed pieces stay off the shelf. Changing a mark makes it yours."</p>
     }
     <Comparison piece={piece}/>
   </section>

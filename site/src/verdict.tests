@@ -1,7 +1,8 @@
 import test_tabs { BrowserTab, css, wait }
 import vectors { vec2 }
 import ./helpers {
-  blow, caption, drag_beads, likeness, listed, open_stall, paint_at, paint_of, stage,
+  blow, borrow_masters, caption, drag_beads, likeness, listed, open_stall, paint_at, paint_of,
+  stage,
 }
 import ./rules/outline { Point, area, bounds, center }
 import ./rules/plan { Plan }
@@ -115,6 +116,16 @@ test "the last try stays as a guide, but only for that animal" {
   tab.click("Swan")
   drag_beads(tab, 25, 35, animal: :swan)
   expect caption(tab).starts_with("The more sugar a thread cuts off")
+}
+
+test "a borrowed piece leaves its dashes too, and doesn't offer the threads that are on the loop" {
+  tab = open_stall()
+  tab.set_reduced_motion(true)
+  borrow_masters(tab)
+  tab.click("Blow")
+  expect likeness(tab) == ["81%"] and not tab.is_visible("Start from these threads")
+  tab.click("Back to my threads")
+  expect caption(tab) == "The dashes show your last try. Drag a number to move that thread."
 }
 
 test "choosing another animal during a breath drops the piece" {

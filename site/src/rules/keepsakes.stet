@@ -90,14 +90,16 @@ pub fn Keepsakes.best(self, animal: Animal) -> Best? { try @bests.get(animal.nam
 
 // Keeps a piece of the player's own, if it's the first of its animal or a better likeness than the
 // best.
-pub fn Keepsakes.offer(edit self, blown: Piece) {
-  spec animal = blown.plan.animal
-  spec piece = Best.of(blown)
-  spec is_own = not (old self).work(animal).is_borrowed(blown.plan)
+pub fn Keepsakes.offer(edit self, piece: Piece) {
+  spec offered = piece.plan.animal
+  spec is_own = not (old self).work(offered).is_borrowed(piece.plan)
   spec is_better =
-    (old @bests).get(animal.name).map(best => piece.likeness > best.likeness) else true
-  claim if is_own and is_better { @bests.get(animal.name) == piece }
-  claim if is_own { @best(animal) is some(kept) and kept.likeness >= piece.likeness }
+    (old @bests).get(offered.name).map(best => piece.likeness() > best.likeness) else true
+  claim if is_own and is_better { @bests.get(offered.name) == Best.of(piece) }
+  claim if is_own {
+    @best(offered) is some(kept) and kept.likeness >= piece.likeness()
+  }
+
   claim identical(self, Keepsakes { ..old self, bests: @bests })
 
   // A piece from borrowed marks never changes the shelf.
@@ -106,9 +108,11 @@ pub fn Keepsakes.offer(edit self, blown: Piece) {
   // No piece on the shelf is ever lost, except to a better one of the same animal.
   claim every name, before in old @bests {
     @bests.get(name) == before
-      or (name == animal.name and piece.likeness > before.likeness and @bests.get(name) == piece)
+      or (name == offered.name and is_better and @bests.get(name) == Best.of(piece))
   }
 
-  if @best(blown.plan.animal) is some(best) and best.likeness >= blown.likeness() { return }
-  @bests[blown.plan.animal.name] = Best.of(blown)
+  animal = piece.plan.animal
+  if @work(animal).is_borrowed(piece.plan) { return }
+  if @best(animal) is some(best) and best.likeness >= piece.likeness() { return }
+  @bests[animal.name] = Best.of(piece)
 }
