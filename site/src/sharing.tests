@@ -1,5 +1,5 @@
 import test_tabs { css, open_tab, wait }
-import ./helpers { drag_beads, ice, knots, likeness, open_stall }
+import ./helpers { drag_beads, ice, knots, likeness, open_stall, tie_mine }
 
 with test_tabs
 
@@ -19,6 +19,21 @@ test "a copied link blows the same piece for a friend, and leaves their shelf al
   wait(3s)
   expect likeness(friend) == likeness(tab) and friend.is_visible("A friend's piece")
   expect friend.count(css(".shelf .candy")) == 0
+}
+
+test "a copied link blows the piece that's shown, and not the threads on the loop" {
+  tab = open_stall()
+  tab.set_reduced_motion(true)
+  tab.click("Blow")
+  tab.click("Back to my threads")
+  tie_mine(tab)
+  (button, expected) = each(("Watch the master", "81%"), ("My best, 47%", "47%"))
+  tab.click(button)
+  tab.click("Copy link")
+  (_, query) = tab.copied()?.cut('?') else panic("nothing was copied")
+  friend = open_stall(address: "/?{query else ""}", browser: "friend")
+  wait(3s)
+  expect likeness(friend) == [expected]
 }
 
 test "a link doesn't overwrite the player's threads, or open again at a reload" {
