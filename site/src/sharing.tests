@@ -1,5 +1,6 @@
-import test_tabs { css, open_tab, wait }
-import ./helpers { drag_beads, ice, knots, likeness, open_stall, tie_mine }
+import test_tabs { TestColor, becomes_true, css, open_tab, wait }
+import ./helpers { drag_beads, ice, knots, likeness, open_stall, tie_mine, paint_of }
+import ./picture { Picture }
 
 with test_tabs
 
@@ -63,4 +64,32 @@ test "the picture is a square PNG that's named for the animal" {
   [picture] = tab.downloads() else panic("there wasn't exactly one download")
   expect picture.name == "sugar-horse.png" and picture.body[1..4] == "PNG".bytes
   expect picture.body.be32(16) == 1400 and picture.body.be32(20) == 1400
+}
+
+// This is narrower than `paint_of`, to which the dark rim of the sugar is red too.
+fn is_thread_red(color: TestColor) -> Bool { color.r > 190 and color.g < 65 and color.b > 30 }
+
+test "a picture that's saved as soon as it's offered shows the finished piece on its stick" {
+  set_time_limit(2m)
+  tab = open_stall()
+  tab.click("Watch the master")
+  expect becomes_true(5s, () => tab.is_visible("Save picture"))
+  tab.click("Save picture")
+  wait(1s)
+  picture = Picture(tab.downloads()[0].body)
+
+  // These are the head, and the four hooves.
+  for (x, y) in [(220, 330), (290, 880), (530, 1020), (950, 970), (1220, 890)] {
+    expect paint_of(picture.color_at(x, y)) == :amber
+  }
+
+  // The stick runs from the belly to the bottom, with the night on either side.
+  for y in [900, 1150, 1390] {
+    expect [650, 690, 730].map(x => paint_of(picture.color_at(x, y))) == [:night, :amber, :night]
+  }
+
+  // There are red lanterns above this.
+  for y in 250..1400 by 2 {
+    for x in 0..1400 by 2 { expect not is_thread_red(picture.color_at(x, y)) }
+  }
 }
