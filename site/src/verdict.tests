@@ -1,10 +1,12 @@
-import test_tabs { BrowserTab, css, wait }
+import test_tabs { BrowserTab, becomes_true, css, wait }
 import vectors { vec2 }
 import ./helpers {
-  blow, borrow_masters, caption, drag_beads, likeness, listed, open_stall, paint_at, paint_of,
-  stage,
+  Paint, blow, borrow_masters, caption, drag_beads, likeness, listed, open_stall, paint_at,
+  paint_of, stage,
 }
-import ./rules/outline { Point, area, bounds, center }
+import ./rules/animal { Animal }
+import ./rules/camera { Camera }
+import ./rules/outline { Point, area, bounds, center, depth_of }
 import ./rules/plan { Plan }
 import ./rules/show { Show }
 
@@ -72,6 +74,45 @@ test "a tie under the belly blows out a leg, and the piece ends up on a stick" {
   box = tab.bounding_box(stage)
   foot = List.filled_by(40, step => box.width / 2.0 - 100.0 + 5.0 * F64(step))
   expect foot.count(x => paint_of(tab.color_at(stage, x, box.height - 4.0)) == :amber) is 1..=2
+}
+
+// A tab whose bare loop has set, and isn't yet on its stick.
+data HeldUp { tab: BrowserTab, ball: List<Point>, camera: Camera }
+
+fn hold_up_ball(animal: Animal) -> HeldUp {
+  tab = open_stall()
+  tab.click(animal.title)
+  tab.click("Blow")
+  expect becomes_true(5s, () => not likeness(tab).is_empty())
+  wait(500ms)
+  var show = Show(Plan(animal))
+  show.skip_to_end()
+  (box, ball) = (tab.bounding_box(stage), show.points())
+  camera = Camera.showing(ball + silhouette_of(animal).points, vec2(box.width, box.height), 36.0)
+  HeldUp { tab, ball, camera }
+}
+
+fn HeldUp.paint_at(self, point: Point) -> Paint {
+  pixel = @camera.to_screen(point)
+  paint_of(@tab.color_at(stage, pixel.x, pixel.y))
+}
+
+// Whether the pale dashes run along that animal's outline, where the horse and the ball aren't.
+fn HeldUp.has_dashes_of(self, animal: Animal) -> Bool {
+  horse = silhouette_of(:horse).points
+  own = silhouette_of(animal).points
+    .filter(point => depth_of(point, @ball) < -8.0 and depth_of(point, horse) < -8.0)
+  own.size >= 10 and own.count(point => @paint_at(point) == :frost) >= own.size / 4
+}
+
+test "a swan that has set is held up to the swan's silhouette and outline, and not the horse's" {
+  held = hold_up_ball(:swan)
+  wing = vec2(135.0, -150.0)
+  expect depth_of(wing, silhouette_of(:horse).points) < 0.0 and held.paint_at(wing) == :silhouette
+  expect held.has_dashes_of(:swan)
+  for hoof in [vec2(-85.0, 205.0), vec2(115.0, 205.0), vec2(245.0, 175.0)] {
+    expect depth_of(hoof, silhouette_of(:horse).points) > 5.0 and held.paint_at(hoof) == :night
+  }
 }
 
 test "a plain try at every limb makes a fair horse" {
