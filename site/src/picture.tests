@@ -1,6 +1,6 @@
 // Reads back a PNG that a canvas has saved. This copy of Stet has no png or gzip library.
-import cursor/low_bits { Reader }
 import test_tabs { TestColor }
+import cursor/low_bits { Reader }
 
 // `rows` has a byte for each row's filter, and then that row's pixels.
 pub type Picture { width: Int, channels: Int, rows: List<u8> }
