@@ -190,6 +190,6 @@ pub fn Plan.set_pull(edit self, index: Size, pull: Pull) {
   }
 }
 
-spec fn differ_only_at(index: Int, marks: [Mark], before: [Mark]) -> Bool {
+pub spec fn differ_only_at(index: Int, marks: [Mark], before: [Mark]) -> Bool {
   marks.size == before.size and every at in 0..marks.size { at == index or marks[at] == before[at] }
 }
