@@ -34,6 +34,15 @@ pub fn judge(plan: Plan, bubble: Bubble) -> Piece {
   }
 }
 
+// The whole breath at once, with no show.
+pub fn blow(plan: Plan) -> Piece {
+  claim identical(result.plan, plan)
+
+  var blown = start_bubble(plan)
+  blown.finish()
+  judge(plan, blown)
+}
+
 // A place that's well inside the sugar, and as near as it can be to the one that's wanted. Even a
 // piece with no head gets an eye.
 fn spot_inside(points: [Point], wanted: Point) -> Point {

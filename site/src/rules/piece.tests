@@ -2,12 +2,6 @@ import ./helpers { chill, plan_of, tie }
 import ./outline { area }
 import ./recipe
 
-fn blow(plan: Plan) -> Piece {
-  var blown = start_bubble(plan)
-  blown.finish()
-  judge(plan, blown)
-}
-
 test "a plain ball earns no star, and the master's recipe earns three" {
   animal = each(Animal.all)
   expect blow(Plan(animal)).stars() == 0

@@ -43,6 +43,11 @@ pub fn Work.maker_of(self, plan: Plan) -> Maker {
   if plan.is_like(recipe.masters(@plan.animal)) { :master } else { :friend }
 }
 
+// Whether the two have the same loop, and count the same marks as borrowed. What's aside may differ.
+pub fn Work.gets_same_tip_as(self, other: Work) -> Bool {
+  @plan == other.plan and @friends.is_like(other.friends)
+}
+
 fn Work.has_own_on_loop(self) -> Bool { not @plan.is_bare() and not @is_borrowed(@plan) }
 
 // Whether the player has these marks as their own, on the loop or aside.
