@@ -7,6 +7,7 @@
   --amber: #ffbe55;
   --thread: #e0332f;
   --frost: #bfe9ff;
+  --jade: #4be39a;
   --panel: #1b1832;
   --line: rgb(255 255 255 / 0.1);
 }
@@ -82,11 +83,17 @@ main {
   display: none;
 }
 
-.caption {
+.words {
   position: absolute;
   inset: auto 0.5rem 0.5rem;
-  width: fit-content;
-  margin: auto;
+  display: grid;
+  justify-items: center;
+  gap: 0.3rem;
+  pointer-events: none;
+}
+
+.caption {
+  margin: 0;
   padding: 0.3rem 0.9rem;
   border-radius: 1rem;
   background: rgb(16 14 32 / 0.78);
@@ -94,7 +101,6 @@ main {
   font-size: 0.9rem;
   line-height: 1.3;
   text-align: center;
-  pointer-events: none;
 }
 
 .caption.complaint {
@@ -179,6 +185,14 @@ button.main {
 
   .panel button.main {
     order: -1;
+  }
+}
+
+/* This leaves room for the master's card, where that's fixed to the foot of the window. */
+@media (max-width: 52rem), (max-height: 34rem) {
+  html:has(.tip) {
+    padding-bottom: 5rem;
+    scroll-padding-bottom: 5rem;
   }
 }
 

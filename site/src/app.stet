@@ -9,6 +9,7 @@ import ./panel { Panel }
 import ./sharing
 import ./shelf { Shelf }
 import ./stage { Stage }
+import ./tip_card { TipCard }
 
 // The page works from any folder of a site.
 const config = site.Config { base: "./" }
@@ -28,7 +29,10 @@ view Page() {
       <Shelf/>
     </header>
     <main>
-      <div class="stage"><Stage/><Caption/></div>
+      <div class="stage">
+        <Stage/>
+        <div class="words"><Caption/><TipCard/></div>
+      </div>
       <Panel/>
     </main>
     <ToastList/>

@@ -2,6 +2,7 @@
 import extra/undo
 import ./cupboard
 import ./hand
+import ./master
 import ./rules/animal { Animal }
 import ./rules/plan { Plan, Pull }
 import ./rules/ring { Stretch }
@@ -18,7 +19,7 @@ pub fn choose(animal: Animal) {
 
   // This comes first, since a save also picks up whatever other tabs have saved.
   cupboard.turn_to(animal)
-  @work = cupboard.kept.work(animal)
+  lay_out(cupboard.kept.work(animal))
   @history.clear()
 }
 
@@ -65,7 +66,8 @@ pub fn redo() {
 
 // A tab that was frozen may have missed another's threads, and then those win.
 fn keep(changed: Work) {
-  shown = replace(edit @work, changed)
+  shown = copy @work
+  lay_out(changed)
   cupboard.revise(shown, changed)
   catch_up()
 }
@@ -75,8 +77,14 @@ pub fn catch_up() {
   saved = cupboard.kept.work(@plan.animal)
   if saved == @work { return }
   hand.empty()
-  @work = saved
+  lay_out(saved)
   @history.clear()
+}
+
+// Nothing else sets the work, so no tip outlasts the threads that it's for.
+fn lay_out(changed: Work) {
+  @work = changed
+  master.notice(changed)
 }
 
 pub fn start_over() { adopt(Plan(@plan.animal)) }

@@ -1,6 +1,7 @@
 // Blowing a plan, and playing the show that follows.
 import ./cupboard
 import ./hand
+import ./master
 import ./rules/piece { Piece }
 import ./rules/plan { Plan }
 import ./rules/show { Show, show_seconds }
@@ -21,6 +22,7 @@ pub action blow(plan: Plan, by: Maker = :player) {
   restart if running
 
   hand.empty()
+  master.dismiss()
   Window.scroll_into_view("stage")
   @is_from_loop = by == :player
   @maker = if @is_from_loop { cupboard.maker_of(plan) } else { by }

@@ -2,6 +2,7 @@
 import ./bench
 import ./breath
 import ./hand
+import ./master
 
 live advice = if breath.show is some(show) {
   show.piece.map(piece => "It's {piece.likeness()}% alike.") else "Blowing."
@@ -19,10 +20,13 @@ live advice = if breath.show is some(show) {
   "The more sugar a thread cuts off, the longer that limb grows. Drag a number to move it."
 }
 
+// The verdict is shown in the panel, so here it's only for screen readers. And the caption makes way
+// for the master, unless a gesture needs explaining.
+live is_shown = breath.show is none and (not master.is_speaking or hand.grip is not none or hand.complaint is not none)
+
 pub view Caption() {
-  // The verdict is shown in the panel, so here it's only for screen readers.
   <p
-    class={if breath.show is none { "caption" } else { "sr-only" }}
+    class={if @is_shown { "caption" } else { "sr-only" }}
     class.complaint={hand.complaint is not none}
     role="status"
   >

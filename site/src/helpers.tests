@@ -1,4 +1,4 @@
-import test_tabs { BrowserTab, TestColor, css, open_blank_tab, wait }
+import test_tabs { BrowserTab, TestColor, becomes_true, css, open_blank_tab, wait }
 import vectors { vec2 }
 import ./rules/animal { Animal }
 import ./rules/camera { Camera }
@@ -100,4 +100,20 @@ pub fn knots(tab: BrowserTab) -> List<Int> {
   List.filled_by(120, bead => bead).filter(bead => {
     paint_at(tab, limp.points[bead] - inward_at(limp.points, bead) * 2.5) == :thread
   })
+}
+
+pub const thinking = "The master is thinking…"
+
+// What the master says, which is empty unless he has been asked.
+pub fn said(tab: BrowserTab) -> Text { tab.texts(css("#tip [role=status]")).join("") }
+
+pub fn hear_out(tab: BrowserTab) -> Text {
+  expect becomes_true(10s, () => said(tab) != thinking)
+  wait(600ms)
+  said(tab)
+}
+
+pub fn ask_for_tip(tab: BrowserTab) -> Text {
+  tab.click("Ask for a tip")
+  hear_out(tab)
 }

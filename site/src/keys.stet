@@ -3,13 +3,21 @@ import widgets/shortcuts { Command, Listener }
 import ./bench
 import ./breath
 import ./hand
+import ./master
 
-type Action = thread | ice | blow | undo | redo | escape
+type Action = thread | ice | blow | tip | undo | redo | escape
 
 var listener = Listener()
 
-live commands: List<Command<Action>> = if breath.show is none { tying_commands } else { [escape] }
+live commands: List<Command<Action>> = if breath.show is none {
+  tying_commands
+} else if master.can_be_asked {
+  [ask, escape]
+} else {
+  [escape]
+}
 
+const ask = Command { id: Action.tip, label: "Ask for a tip", keys: "h" }
 const escape = Command { id: Action.escape, label: "Let go, or go back", keys: "escape" }
 
 const tying_commands: List<Command<Action>> = [
@@ -18,6 +26,7 @@ const tying_commands: List<Command<Action>> = [
   Command { id: :blow, label: "Blow", keys: "b" },
   Command { id: :undo, label: "Undo", keys: "mod+z" },
   Command { id: :redo, label: "Redo", keys: "mod+shift+z" },
+  ask,
   escape,
 ]
 
@@ -27,10 +36,12 @@ pub fn on_page(event: KeyEvent) {
     :thread => hand.pick_up(:thread)
     :ice => hand.pick_up(:ice)
     :blow => breath.blow(bench.plan)
+    :tip => master.ask()
     :undo => bench.take_back()
     :redo => bench.redo()
     :escape => {
       hand.empty()
+      master.dismiss()
       breath.put_down()
     }
   }

@@ -4,10 +4,12 @@ import ./bench
 import ./borrowing
 import ./breath
 import ./cupboard
+import ./master
 import ./rules/plan { Plan }
 import ./rules/recipe
 import ./rules/work { Maker }
 import ./sharing { Sharing }
+import ./tip_card { AskButton }
 import ./tools { Tools }
 import ./verdict { Verdict }
 
@@ -45,6 +47,7 @@ pub view Panel() {
         </button>
       }
     }
+    if master.can_be_asked { <AskButton/> }
 
     // This stays one button throughout, so that it keeps the focus.
     <button

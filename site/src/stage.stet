@@ -99,6 +99,7 @@ pub view Stage() {
     on.mount={ResizeObserver(_ => measure(element)).observe(element)}
   ></canvas>
   <p id="keys" class="keys">
-    "Arrows walk round the loop, and Enter fixes each end. T ties, C cools and B blows."
+    "Arrows walk round the loop, and Enter fixes each end. "
+    "T ties, C cools, B blows and H asks for a tip."
   </p>
 }
