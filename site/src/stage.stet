@@ -5,6 +5,7 @@ import ./bench
 import ./breath
 import ./hand
 import ./keys
+import ./master
 import ./paint/brush
 import ./paint/finale
 import ./paint/tying { Tying }
@@ -22,12 +23,14 @@ live workpiece = Tying {
   grip: hand.grip,
   chosen: hand.chosen,
   cursor: hand.cursor,
-  suggestion: if bench.plan.marks.is_empty() and hand.tool == :thread {
+  suggestion: if bench.plan.marks.is_empty() and hand.tool == :thread and master.offered is none {
     recipe.masters(bench.plan.animal).marks[0]
   } else {
     none
   },
   last_try: breath.last_try,
+  // A tip isn't true of a loop that's being dragged into another shape.
+  tip: if hand.draft == bench.plan { master.offered } else { none },
 }
 
 live description = if breath.show?.piece is some(piece) {

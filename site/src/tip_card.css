@@ -27,7 +27,6 @@ p {
 }
 
 progress {
-  --primary: var(--jade);
   width: 9rem;
 }
 
@@ -44,9 +43,10 @@ progress {
   .tip {
     position: fixed;
     z-index: 1;
-    inset: auto 0 0.3rem;
+    inset: auto 0 0;
     width: min(100% - 1.2rem, 42rem);
     margin: auto;
+    border-radius: 0.9rem 0.9rem 0 0;
     background: #100e20;
   }
 }

@@ -30,7 +30,7 @@ fn paint_limp_thread(pen: Pen, stretch: Stretch, pull: Pull) {
   paint_thread(pen, limp_line(stretch, pull))
 }
 
-fn limp_line(stretch: Stretch, pull: Pull) -> List<Point> {
+pub fn limp_line(stretch: Stretch, pull: Pull) -> List<Point> {
   List.filled_by(17, step => along_thread(stretch, pull, F64(step) / 16.0))
 }
 
@@ -84,7 +84,7 @@ pub fn paint_frost(pen: Pen, line: [Point]) {
   for point in line { dot(pen, point, 1.4, "#f0faff") }
 }
 
-fn paint_tag(pen: Pen, mark: Mark, number: Int) {
+pub fn paint_tag(pen: Pen, mark: Mark, number: Int) {
   at = tag_of(mark)
   (face, ink) = if mark.is_tie() { (red, "white") } else { (ice, "#12304a") }
   dot(pen, at, tag_radius + 1.0, if mark.is_tie() { dark_red } else { "#5fa9dc" })

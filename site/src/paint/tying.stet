@@ -10,6 +10,8 @@ import ../rules/plan { Mark, Plan }
 import ../rules/ring { Bead }
 import ../rules/silhouette { silhouette_of }
 import ../rules/sketch
+import ../rules/tip { Tip }
+import ./advice
 import ./brush { Pen, fill, look_through, stroke, stroke_dashed, trace_loop }
 import ./marks
 import ./night
@@ -24,13 +26,14 @@ pub data Tying {
   // A tie for a beginner to trace.
   suggestion: Mark?,
   last_try: Piece?,
+  tip: Tip?,
 }
 
 pub fn paint(pen: Pen, camera: Camera, tying: Tying) {
   night.paint(pen, camera.size, 0.0)
   pen.save()
   look_through(pen, camera)
-  paint_backdrop(pen, tying)
+  paint_backdrop(pen, tying, camera.scale)
   pen.restore()
   silhouette = silhouette_of(tying.plan.animal).points
   if not camera.shows(silhouette) { paint_inset(pen, camera.size.x, silhouette, tying) }
@@ -50,21 +53,24 @@ fn paint_inset(pen: Pen, canvas_width: F64, silhouette: [Point], tying: Tying) {
   fill(pen, "#14132e")
   stroke(pen, "#45406f", 1.0)
   pen.clip()
-  look_through(pen, Camera.showing(silhouette, size, 30.0))
-  paint_backdrop(pen, tying)
+  camera = Camera.showing(silhouette, size, 30.0)
+  look_through(pen, camera)
+  paint_backdrop(pen, tying, camera.scale)
   paint_loop(pen, tying)
   pen.restore()
 }
 
-fn paint_backdrop(pen: Pen, tying: Tying) {
+fn paint_backdrop(pen: Pen, tying: Tying, scale: F64) {
   night.paint_silhouette(pen, tying.plan.animal)
   paint_guides(pen, tying)
+  if tying.tip is some(tip) { advice.paint_outline(pen, tip, scale) }
 }
 
 fn paint_loop(pen: Pen, tying: Tying) {
   sugar.paint_limp(pen, limp.points)
   if tying.suggestion is some(mark) { marks.paint_suggestion(pen, mark.stretch) }
   marks.paint_limp(pen, tying.plan.marks)
+  if tying.tip is some(tip) { advice.paint_change(pen, tip) }
 
   // A tie that's still too short isn't in the plan yet.
   if tying.grip is some(grip) and grip.is_too_short() {
