@@ -1,7 +1,9 @@
 import test_tabs { BrowserTab, css, wait }
 import vectors { vec2 }
 import ./helpers {
-  ask_for_tip, drag_beads, hear_out, likeness, open_stall, paint_at, pixel_of, pulls, said, stage,
+  ask_for_tip, borrow_masters, drag_beads, hear_out, ice, knots, likeness, listed,
+  make_first_thread_snug, open_stall, paint_at, pixel_of, point_to, pulls, said, stage, swap_button,
+  thinking,
 }
 import ./rules/helpers as marks { tie }
 import ./rules/lie { tag_of }
@@ -110,4 +112,187 @@ test "on a phone, the tip, its buttons and the whole loop are in the window toge
   for bead in [30, 90] {
     expect 6.0 < canvas.y + pixel_of(tab, limp.points[bead]).y < card.y - 6.0
   }
+}
+
+// The pointer would draw a tie to a knot that's one bead away, and the keyboard doesn't.
+fn tie_by_keys(tab: BrowserTab, from: Int, to: Int) {
+  point_to(tab, limp.points[from + 3])
+  tab.focus(stage)
+  for key in ["left", "left", "left", "enter"] { tab.press(key) }
+  for _ in from..to { tab.press("right") }
+  tab.press("enter")
+}
+
+fn saved(tab: BrowserTab) -> Text { tab.stored(:local, "sugar-horse") else "" }
+
+test "four tips in a row are four steps to undo" {
+  set_time_limit(5m)
+  tab = open_still()
+  for (from, to) in [(12, 22), (23, 31), (34, 44), (46, 56), (62, 84), (108, 118)] {
+    tie_by_keys(tab, from, to)
+  }
+
+  tab.click("Blow")
+  expect likeness(tab) == ["53%"]
+  before = saved(tab)
+  for words in [
+    "Cool a stretch at 10 o'clock: from 53% to 62%.",
+    "Slide thread 1 two beads clockwise: from 62% to 66%.",
+    "Slide thread 5 two beads clockwise: from 66% to 67%.",
+  ] {
+    expect ask_for_tip(tab) == words
+    tab.click("Try it")
+    expect listed(tab)[6..] == ["Cooled 10 o'clock"]
+  }
+
+  expect ask_for_tip(tab) == "Cut thread 2: from 67% to 70%."
+  expect [14, 23, 31, 34].filter(bead => is_green_at(tab, limp.points[bead])) == [23, 31]
+  tab.click("Try it")
+  expect saved(tab).contains(`"snug.14.10-snug.34.10-snug.46.10-snug.64.22-snug.108.10-chill.67.7"`)
+  for _ in 0..4 { tab.click("Undo") }
+  expect saved(tab) == before
+}
+
+test "a tie by hand sends the tip away, and if no change helps there's nothing to try" {
+  set_time_limit(3m)
+  tab = open_still()
+  tab.click("Swan")
+  for start in [10, 20, 30] { drag_beads(tab, start, start + 5, animal: :swan) }
+  expect ask_for_tip(tab) == "Add a snug tie at 11 o'clock: from 58% to 63%."
+  drag_beads(tab, 40, 45, animal: :swan)
+  expect said(tab) == "" and not tab.is_visible("Try it")
+  expect ask_for_tip(tab) == "No one small change helps." and not tab.is_visible("Try it")
+}
+
+test "he has a tip for his own horse, and doesn't lead back to it" {
+  set_time_limit(3m)
+  tab = open_still()
+  borrow_masters(tab)
+  expect ask_for_tip(tab) == "Slide thread 7 one bead clockwise: from 81% to 82%."
+  tab.click("No thanks")
+  expect said(tab) == ""
+  make_first_thread_snug(tab)
+  expect ask_for_tip(tab) == "Slide thread 1 one bead counterclockwise: from 79% to 80%."
+}
+
+test "a friend's piece offers no tip, none leads back to it, and what's aside stays" {
+  set_time_limit(2m)
+  tab = open_still()
+  drag_beads(tab, 12, 22)
+  tab.visit(
+    "/?animal=horse&threads=snug.3.9-snug.14.10-snug.36.11-snug.47.9-snug.62.22-slack.106.12"
+  )
+  wait(600ms)
+  tab.press("h")
+  expect likeness(tab) == ["69%"] and not tab.is_visible("Ask for a tip") and said(tab) == ""
+  tab.click("Start from these threads")
+  tab.click(css(".marks li:last-child button", text: "Snug"))
+  expect ask_for_tip(tab) == "Make thread 1 slack: from 64% to 68%."
+  tab.click("Try it")
+  tab.click(swap_button)
+  expect knots(tab) == [12, 22]
+}
+
+test "he shows his progress, ignores a second asking, and changes nothing" {
+  set_time_limit(2m)
+  tab = open_still()
+  drag_beads(tab, 12, 22)
+  tab.click("Undo")
+  before = saved(tab)
+  tab.click("Ask for a tip")
+  var shown: List<Int> = [0]
+  for key in ["h", "c", "h"] {
+    tab.press(key)
+    wait(60ms)
+    shown.push(tab.attribute(css("#tip progress"), "value")?.to_int() else panic("no progress"))
+  }
+
+  expect shown[0] <= shown[1] < shown[2] < shown[3] and said(tab) == thinking
+  expect tab.attribute(ice, "aria-pressed") == "true"
+  _ = hear_out(tab)
+  tab.press("tab")
+  expect tab.is_focused("Try it")
+  expect saved(tab) == before and tab.is_disabled("Undo") and tab.is_enabled("Redo")
+}
+
+// Either waits for the tip, or leaves him part of the way there.
+fn start_asking(tab: BrowserTab, waits: Bool) {
+  tab.click("Ask for a tip")
+  if waits { _ = hear_out(tab) } else { wait(50ms) }
+  expect tab.is_visible(if waits { "Try it" } else { thinking })
+}
+
+fn expect_silence(tab: BrowserTab) {
+  expect said(tab) == ""
+  wait(5s)
+  expect said(tab) == "" and not tab.is_visible("Try it") and not tab.is_visible("No thanks")
+}
+
+test "a cut in another tab dismisses the tip, or stops his thinking" {
+  set_time_limit(3m)
+  (first, second) = (open_still(), open_still())
+  tie_six(first)
+  start_asking(first, each(true, false))
+  second.click("Cut thread 1")
+  expect listed(first).size == 5
+  expect_silence(first)
+}
+
+test "he stops thinking at a refusal, a breath, another animal or a change, even one that's undone" {
+  set_time_limit(3m)
+  tab = open_still()
+  tab.store(:local, "sugar-horse", `{"asides":{"horse":"snug.5.10"}}`)
+  for start in [55, 85] { drag_beads(tab, start, start + 10) }
+  tab.click("Undo")
+  start_asking(tab, false)
+  steps = each(
+    "escape",
+    "No thanks",
+    "Blow",
+    "Watch the master",
+    "Swan",
+    "Swan > Horse",
+    "Undo > Redo",
+    "Redo",
+    "Tight > Snug",
+    swap_button,
+  )
+
+  for step in steps.split_text(" > ") {
+    if step == "escape" { tab.press(step) } else { tab.click(step) }
+  }
+
+  expect_silence(tab)
+}
+
+test "a tip outlasts another tab's save, unless that changes which marks are borrowed" {
+  set_time_limit(2m)
+  tab = open_still()
+  start_asking(tab, true)
+  tab.store(:local, "sugar-horse", `{"drafts":{"swan":"snug.5.10"},"asides":{"horse":"snug.5.10"}}`)
+  tab.click("Horse")
+  expect tab.is_visible(swap_button) and tab.is_visible("Try it")
+  tab.store(:local, "sugar-horse", `{"friends":{"horse":"slack.68.12"}}`)
+  expect_silence(tab)
+}
+
+test "in a tab that slept, a tip isn't made on threads that it wasn't worked out for" {
+  set_time_limit(2m)
+  tab = open_still()
+  start_asking(tab, true)
+  (newer, marks_left) =
+    each((`{"drafts":{"horse":"snug.25.10"}}`, 1), (`{"friends":{"horse":"slack.68.12"}}`, 0))
+  tab.store(:local, "sugar-horse", newer, is_heard: false)
+  tab.click("Try it")
+  expect listed(tab).size == marks_left and not pulls(tab).has("Slack")
+  expect_silence(tab)
+}
+
+test "asking just after he was stopped gives the tip for the new threads" {
+  set_time_limit(2m)
+  tab = open_still()
+  drag_beads(tab, 12, 22)
+  start_asking(tab, false)
+  for key in ["ctrl+z", "h"] { tab.press(key) }
+  expect hear_out(tab) == "Add a slack tie at 10 o'clock: from 47% to 55%."
 }
