@@ -47,6 +47,8 @@ test "H asks for a tip, and Escape dismisses it" {
   set_time_limit(2m)
   tab = open_still()
   tab.click("Goldfish")
+  tab.click("Blow")
+  expect likeness(tab) == ["67%"] and tab.is_visible("A handsome potato")
   tab.press("h")
   expect hear_out(tab) == "Add a snug tie at 2 o'clock: from 67% to 70%."
   tab.press("escape")
@@ -133,7 +135,7 @@ test "four tips in a row are four steps to undo" {
   }
 
   tab.click("Blow")
-  expect likeness(tab) == ["53%"]
+  expect likeness(tab) == ["53%"] and tab.is_visible("A creature new to science")
   before = saved(tab)
   for words in [
     "Cool a stretch at 10 o'clock: from 53% to 62%.",

@@ -9,7 +9,7 @@ pub view Verdict(piece: Piece, byline: Str, is_borrowed: Bool) {
 
   <section class="verdict" aria-label="Verdict">
     <p class="byline muted">{byline}</p>
-    <h2>{remark(@animal, piece.stars())}</h2>
+    <h2>{remark(@animal, piece.stars(), piece.plan.marks.any(mark => mark.is_limb()))}</h2>
     <p class="likeness"><strong>"{piece.likeness()}%"</strong> " alike"</p>
     <Stars count={piece.stars()}/>
     if star_marks(@animal).get(piece.stars()) is some(next) {
@@ -22,11 +22,12 @@ pub view Verdict(piece: Piece, byline: Str, is_borrowed: Bool) {
   </section>
 }
 
-table remark(animal: Animal, stars: Size) -> Text {
-  _ | 0 => "A handsome potato"
-  _ | 1 => "{with_article(animal)}, if you squint"
-  _ | 2 => "Very nearly {with_article(animal).lower_ascii()}"
-  _ | _ => "{with_article(animal)} to be proud of"
+table remark(animal: Animal, stars: Size, has_limb: Bool) -> Text {
+  _ | 0 | false => "A handsome potato"
+  _ | 0 | true  => "A creature new to science"
+  _ | 1 | _     => "{with_article(animal)}, if you squint"
+  _ | 2 | _     => "Very nearly {with_article(animal).lower_ascii()}"
+  _ | _ | _     => "{with_article(animal)} to be proud of"
 }
 
 fn with_article(animal: Animal) -> Text {

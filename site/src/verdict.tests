@@ -23,6 +23,17 @@ test "a loop with no ties blows into a ball, which wins nothing" {
   expect tab.texts(css(".verdict li")) == ["47% matches", "26% spills over", "27% is unfilled"]
 }
 
+test "a piece with no star is a potato only if it has no limb" {
+  (threads, words) = each(
+    ("snug.30.55-chill.5.4", "A handsome potato"),
+    ("snug.85.10-snug.20.55", "A creature new to science"),
+  )
+
+  tab = open_stall(address: "/?animal=horse&threads={threads}")
+  wait(3s)
+  expect tab.texts(css(".verdict h2")) == [words]
+}
+
 fn drawn(tab: BrowserTab, class: Str) -> List<Point> {
   path = tab.attribute(css(".verdict path.{class}"), "d") else panic("there's no such path")
   path[1..path.size - 1].split('L').list().map(pair => {
