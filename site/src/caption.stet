@@ -16,6 +16,8 @@ live advice = if breath.show is some(show) {
   "The dashes show your last try. Drag a number to move that thread."
 } else if bench.plan.marks.is_empty() {
   "Drag between any two points on the loop to tie them. Try the two rings."
+} else if bench.plan.marks.last() is some(mark) and mark.is_tie() and not mark.is_limb() {
+  "A thread across the middle holds the body in, and makes a waist. Drag a number to move it."
 } else {
   "The more sugar a thread cuts off, the longer that limb grows. Drag a number to move it."
 }

@@ -56,6 +56,15 @@ test "dragging across the middle and back again spends only one thread" {
   expect supplies(tab)[0] == "6 of 7 left"
 }
 
+test "the caption speaks of a waist only while the last mark is one" {
+  tab = open_stall()
+  drag_beads(tab, 30, 85)
+  expect caption(tab)
+    == "A thread across the middle holds the body in, and makes a waist. Drag a number to move it."
+  drag_beads(tab, 5, 15)
+  expect caption(tab).starts_with("The more sugar a thread cuts off")
+}
+
 test "a swan has no fifth thread" {
   tab = open_stall()
   tab.click("Swan")
