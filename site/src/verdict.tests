@@ -87,6 +87,23 @@ test "a tie under the belly blows out a leg, and the piece ends up on a stick" {
   expect foot.count(x => paint_of(tab.color_at(stage, x, box.height - 4.0)) == :amber) is 1..=2
 }
 
+test "the sugar at the end of a deep crease is as light as the sugar beyond it" {
+  set_time_limit(2m)
+  tab = open_stall(
+    address: "/?animal=giraffe&threads=tight.22.11-chill.56.9-tight.22.8-tight.88.29-snug.43.8"
+      + "-snug.65.17-chill.87.10-snug.101.28-tight.51.17"
+  )
+  wait(10s)
+
+  // These are pixels of the canvas: where each crease ends, and the way that it points.
+  for (end, onward) in [
+    (vec2(233.0, 287.0), vec2(0.3, 1.0)), (vec2(427.0, 404.0), vec2(-1.0, 0.0)),
+  ] {
+    greens = [4.0, 18.0].map(far => end + onward * far).map(at => tab.color_at(stage, at.x, at.y).g)
+    expect greens[0] > greens[1] - 15
+  }
+}
+
 // A tab whose bare loop has set, and isn't yet on its stick.
 data HeldUp { tab: BrowserTab, ball: List<Point>, camera: Camera }
 

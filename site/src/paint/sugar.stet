@@ -1,5 +1,6 @@
 // Makes an outline look like a bubble of amber sugar.
 import browser
+import math { pi }
 import random
 import vectors { vec2 }
 import ../rules/outline { Point, bounds, inward_at, rounded }
@@ -56,7 +57,7 @@ fn fill_glowing(pen: Pen, color: CanvasGradient) {
 
 // Near the edge, one looks through more sugar, so it's darker there. This fills a frame outside the
 // outline, which the clip hides, and so leaves only the halo that falls inside. Blur is slow, so
-// the frame is no larger than it has to be, and the last few units are done with plain strokes.
+// the frame is no larger than it has to be, and the last few units are done with plain bands.
 fn darken_edge(pen: Pen, points: [Point]) {
   (low, high) = bounds(points)
   pen.save()
@@ -66,8 +67,27 @@ fn darken_edge(pen: Pen, points: [Point]) {
   pen.fill_style = "#7a2400"
   pen.fill(:evenodd)
   pen.restore()
-  trace_loop(pen, points)
-  for width in [22.0, 16.0, 11.0, 7.0, 4.0] { stroke(pen, "rgb(124 34 0 / 0.11)", width) }
+
+  // A stroke would go round the end of a crease, and leave a blot. These narrow to nothing there.
+  edge = rounded(points)
+  inward = relaxed(List.filled_by(edge.size, i => inward_at(edge, i) * openness_at(edge, i)))
+  for depth in [11.0, 8.0, 5.5, 3.5, 2.0] {
+    trace_loop(pen, points)
+    add_loop(pen, List.filled_by(edge.size, i => edge[i] + inward[i] * depth).reversed())
+    fill(pen, "rgb(124 34 0 / 0.11)")
+  }
+}
+
+// This is 1 where the outline is straight or bulges, and falls to 0 where it folds back on itself.
+fn openness_at(points: [Point], index: Size) -> F64 {
+  var turn = 0.0
+  for at in index - 4..index + 4 {
+    before = inward_at(points, at.floor_mod(points.size))
+    after = inward_at(points, (at + 1).floor_mod(points.size))
+    turn += before.cross(after).atan2(before.dot(after))
+  }
+
+  (1.0 + turn.clamp(-pi, 0.0).cos()) / 2.0
 }
 
 // Tiny bubbles that were caught in the syrup.
