@@ -22,9 +22,10 @@ live advice = if breath.show is some(show) {
   "The more sugar a thread cuts off, the longer that limb grows. Drag a number to move it."
 }
 
-// The verdict is shown in the panel, so here it's only for screen readers. And the caption makes way
-// for the master, unless a gesture needs explaining.
-live is_shown = breath.show is none and (not master.is_speaking or hand.grip is not none or hand.complaint is not none)
+// The verdict is shown in the panel, so here it's only for screen readers. And the caption makes
+// way for the master, unless a gesture needs explaining.
+live is_shown = breath.show is none
+  and (not master.is_speaking or hand.grip is not none or hand.complaint is not none)
 
 pub view Caption() {
   <p

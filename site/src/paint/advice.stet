@@ -22,7 +22,12 @@ pub fn paint_change(pen: Pen, tip: Tip) {
     :add(mark) => paint_place(pen, mark)
     :adjust(index, how) => {
       mark = tip.work.plan.marks[index]
-      if how is :remove { cross_out(pen, mark) } else { paint_place(pen, tip.piece.plan.marks[index]) }
+      if how is :remove {
+        cross_out(pen, mark)
+      } else {
+        paint_place(pen, tip.piece.plan.marks[index])
+      }
+
       dot(pen, tag_of(mark), tag_radius + 4.0, "transparent")
       stroke_jade(pen)
       marks.paint_tag(pen, mark, index + 1)

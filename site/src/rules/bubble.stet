@@ -68,11 +68,32 @@ pub fn Bubble.fullness(self) -> F64 {
 pub fn Bubble.tightness(self) -> F64 { min(2.0 * @fullness(), 1.0) }
 
 pub fn Bubble.finish(edit self) {
-  while not @is_set() { @advance() }
+  claim identical(finished(old self), some(self))
+
+  while not @is_set() {
+    invariant identical(finished(self), finished(old self))
+
+    @advance()
+  }
+}
+
+// What a bubble becomes once it has set. It's none if a frame would panic.
+pub spec fn finished(bubble: Bubble) -> Bubble? {
+  decreases breath_frames - bubble.frame
+
+  if bubble.is_set() { return bubble }
+  finished(try advanced(bubble))
+}
+
+// To a proof, an optional result is none if the call doesn't return.
+fn advanced(take bubble: Bubble) -> Bubble? {
+  bubble.advance()
+  bubble
 }
 
 pub fn Bubble.advance(edit self) {
   claim identical(@anatomy, old @anatomy)
+  claim old @is_set() or @frame == old @frame + 1
 
   // It pulls only the ties and the hoops, each between its own two beads, and leaves out no tie.
   claim before Thread.pull(thread, _) {

@@ -1,10 +1,10 @@
 // The little show that follows a breath: the bubble swells, it's held up to the silhouette, and
 // then it goes on a stick.
 import ./anatomy { Anatomy, are_tied_as }
-import ./bubble { Bubble, breath_frames }
+import ./bubble { Bubble, breath_frames, finished }
 import ./likeness { overlap }
 import ./outline { Point }
-import ./piece { Piece, centered_skin, judge, start_bubble }
+import ./piece { Piece, blow, centered_skin, judge, start_bubble }
 import ./plan { Plan }
 import ./silhouette { silhouette_of }
 
@@ -37,6 +37,10 @@ pub type Show {
       and identical(piece.plan, @plan)
       and piece.overlap == overlap(@bubble.skin.corners, silhouette_of(@plan.animal).corners())
   }
+
+  // However the frames fall, it ends in the piece that the master blows in his head.
+  claim identical(finished(@bubble), finished(start_bubble(@plan)))
+  claim if @piece is some(piece) and blow(@plan) returns blown { piece.overlap == blown.overlap }
 
 pub fn Show.new(plan: Plan) -> Show {
   Show { plan, bubble: start_bubble(plan), piece: none, seconds: 0.0 }

@@ -64,7 +64,9 @@ fn trials_for(work: Work) -> List<Trial> {
 pub type Weighing { work: Work, to_beat: Percent, trials: List<Trial>, pieces: List<Piece> }
   claim @to_beat == blow(@work.plan).likeness() and @trials == trials_for(@work)
   claim @pieces.size <= @trials.size
-  claim every at, piece in @pieces { identical(piece, blow(@trials[at].plan)) }
+  claim every at, piece in @pieces {
+    identical(piece.plan, @trials[at].plan) and identical(piece, blow(@trials[at].plan))
+  }
 
 pub fn Weighing.new(work: Work) -> Weighing {
   claim result.work == work

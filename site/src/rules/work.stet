@@ -43,7 +43,8 @@ pub fn Work.maker_of(self, plan: Plan) -> Maker {
   if plan.is_like(recipe.masters(@plan.animal)) { :master } else { :friend }
 }
 
-// Whether the two have the same loop, and count the same marks as borrowed. What's aside may differ.
+// Whether the two have the same loop, and count the same marks as borrowed. What's aside may
+// differ.
 pub fn Work.gets_same_tip_as(self, other: Work) -> Bool {
   @plan == other.plan and @friends.is_like(other.friends)
 }
