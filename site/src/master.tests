@@ -1,7 +1,7 @@
 import test_tabs { BrowserTab, css, wait }
 import vectors { vec2 }
 import ./helpers {
-  ask_for_tip, borrow_masters, drag_beads, hear_out, ice, knots, likeness, listed,
+  ask_for_tip, borrow_masters, caption, drag_beads, hear_out, ice, knots, likeness, listed,
   make_first_thread_snug, open_stall, paint_at, pixel_of, point_to, pulls, said, stage, swap_button,
   thinking,
 }
@@ -297,4 +297,15 @@ test "asking just after he was stopped gives the tip for the new threads" {
   start_asking(tab, false)
   for key in ["ctrl+z", "h"] { tab.press(key) }
   expect hear_out(tab) == "Add a slack tie at 10 o'clock: from 47% to 55%."
+}
+
+test "on a phone, a double tap asks once and tries once, and presses nothing behind the card" {
+  set_time_limit(2m)
+  tab = open_still()
+  tab.resize(375, each(480, 600))
+  tab.double_click("Ask for a tip")
+  _ = hear_out(tab)
+  tab.double_click("Try it")
+  expect listed(tab) == ["Limb 10 o'clock"] and tab.attribute(ice, "aria-pressed") == "false"
+  expect caption(tab).starts_with("The more sugar")
 }

@@ -1,5 +1,7 @@
-import ./helpers { chill, plan_of, tie }
+import ./animal { Animal }
+import ./helpers { chill, crowded_plan, plan_of, tie }
 import ./recipe
+import ./show { Show }
 
 fn fresh(plan: Plan) -> Work { Work(plan, Plan(plan.animal), Plan(plan.animal)) }
 
@@ -73,5 +75,74 @@ test "a tip is only for the loop and the borrowed marks that he saw, whatever is
   expect tip.plan_for(Work(bare, other, bare)) == tip.piece.plan
   for work in [fresh(other), fresh(Plan(:swan)), Work(bare, bare, other)] {
     expect tip.plan_for(work) is none
+  }
+}
+
+// A slow model of README.md's rules. A mark is the three parts of its recipe, and a figure is the
+// verdict of a show.
+type Written = (Text, Int, Int)
+
+fn written_marks(plan: Plan) -> List<Written> {
+  plan.marks.map(mark => {
+    kind = if mark.kind is :tie(pull) { Text(pull.name) } else { "chill" }
+    (kind, Int(mark.stretch.start), Int(mark.stretch.span))
+  })
+}
+
+fn neighbors(plan: Plan) -> List<List<Written>> {
+  marks = written_marks(plan)
+  var found = List<List<Written>>()
+  for index, (kind, start, span) in marks {
+    var others = List<Written>()
+    for pull in ["slack", "snug", "tight"] {
+      if kind != "chill" and kind != pull { others.push((pull, start, span)) }
+    }
+
+    for steps in [1, -1, 2, -2] { others.push((kind, start + steps, span)) }
+    others.push((kind, if span % 2 == 0 { start + 1 } else { start }, span - 1))
+    others.push((kind, if span % 2 == 0 { start } else { start - 1 }, span + 1))
+    for other in others { found.push(marks[..index] + [other] + marks[index + 1..]) }
+    found.push(marks[..index] + marks[index + 1..])
+  }
+
+  for mark in written_marks(recipe.masters(plan.animal)) { found.push(marks + [mark]) }
+  for start in 0..120 by 5 { found.push(marks + [(Text("snug"), Int(start), 10)]) }
+  found
+}
+
+fn verdict_on(plan: Plan) -> Int {
+  var show = Show(plan)
+  show.skip_to_end()
+  show.piece?.likeness() else panic("it hasn't set")
+}
+
+fn models_tip(work: Work) -> (Plan, Int, Int)? {
+  own = verdict_on(work.plan)
+  var highest = own, best: (Plan, Int, Int)? = none
+  for marks in neighbors(work.plan) {
+    text = marks.map(((kind, start, span)) => "{kind}.{start.floor_mod(120)}.{span}").join("-")
+    plan = recipe.parse(work.plan.animal, text) else continue
+    figure = verdict_on(plan)
+    if figure > highest and not work.is_borrowed(plan) {
+      highest = figure
+      best = (plan, own, figure)
+    }
+  }
+
+  best
+}
+
+test "his tip is the slow model's, on crowded loops, and again once that tip is a friend's" {
+  set_time_limit(5m)
+  seed = each(0..4)
+  plan = plan_of(
+    crowded_plan(seed).marks[2 * seed..],
+    animal: [Animal.giraffe, :elephant, :swan, :rabbit][seed],
+  )
+  var work = fresh(plan)
+  for _ in 0..2 {
+    tip = tip_for(work) else panic("there's no tip")
+    expect models_tip(work) == (tip.piece.plan, Int(tip.to_beat), Int(tip.piece.likeness()))
+    work = Work(plan, Plan(plan.animal), tip.piece.plan)
   }
 }
