@@ -70,11 +70,7 @@ pub fn Bubble.tightness(self) -> F64 { min(2.0 * @fullness(), 1.0) }
 pub fn Bubble.finish(edit self) {
   claim identical(finished(old self), some(self))
 
-  while not @is_set() {
-    invariant identical(finished(self), finished(old self))
-
-    @advance()
-  }
+  while not @is_set() { @advance() }
 }
 
 // What a bubble becomes once it has set. It's none if a frame would panic.
