@@ -1,6 +1,6 @@
 // What the player does to the limp loop before blowing: the ties, and the stretches to cool.
 import ./animal { Animal }
-import ./ring { Stretch, bead_count, half_way }
+import ./ring { Bead, Stretch, bead_count, half_way }
 
 pub const chills_allowed = 3
 
@@ -46,6 +46,7 @@ pub fn Mark.is_chill(self) -> Bool { @kind is :chill }
 pub fn Mark.is_limb(self) -> Bool { @is_tie() and @stretch.span <= widest_limb }
 
 pub type Refusal = out_of_ties | out_of_chills | already_there
+pub type SplitRefusal = too_narrow | out_of_ties | half_is_tied
 
 // Two ties between the same two beads, whichever way they were drawn, or one stretch cooled twice.
 spec fn are_twins(a: Mark, b: Mark) -> Bool {
@@ -188,6 +189,52 @@ pub fn Plan.set_pull(edit self, index: Size, pull: Pull) {
   if @marks[index].is_tie() {
     @marks[index] = Mark { kind: :tie(pull), stretch: @marks[index].stretch }
   }
+}
+
+// Replaces a limb's thread with two that share a knot. The first takes its place in the list, and
+// the second goes last.
+pub fn Plan.split(edit self, index: Size) {
+  require index < @marks.size and @marks[index].is_limb()
+  spec before = old @marks
+  spec whole = before[index].stretch
+  spec is_half_tied = any other in before {
+    other.is_tie() and (other.stretch == whole.halves().0 or other.stretch == whole.halves().1)
+  }
+
+  claim succeeds == (whole.span >= 10 and old @ties_left() > 0 and not is_half_tied)
+  claim if fails { identical(self, old self) }
+  claim @animal == old @animal
+
+  // There's just one new mark, and no other has changed.
+  claim if succeeds {
+    @marks.size == before.size + 1 and differ_only_at(index, @marks[..before.size], before)
+  }
+
+  claim if succeeds {
+    (@marks[index].stretch, @marks[before.size].stretch) == whole.halves()
+      and @marks[index].kind == before[index].kind
+      and @marks[before.size].kind == before[index].kind
+  }
+
+  // No sugar is let out of the limb, drawn into it, or put behind both threads.
+  claim if succeeds {
+    every edge: Bead {
+      [@marks[index], @marks[before.size]].count(half => half.stretch.has_edge(edge))
+        == if whole.has_edge(edge) { 1 } else { 0 }
+    }
+  }
+
+  Mark { kind, stretch } = copy @marks[index]
+  halves = stretch.halves()
+  first = mark_on(halves.0, kind) else fail SplitRefusal.too_narrow
+  second = mark_on(halves.1, kind) else fail SplitRefusal.too_narrow
+  if @ties_left() == 0 { fail SplitRefusal.out_of_ties }
+  if @find_twin(first) is not none or @find_twin(second) is not none {
+    fail SplitRefusal.half_is_tied
+  }
+
+  @marks[index] = first
+  @marks.push(second)
 }
 
 pub spec fn differ_only_at(index: Int, marks: [Mark], before: [Mark]) -> Bool {

@@ -53,6 +53,15 @@ pub fn Stretch.narrower(self) -> Stretch {
   Stretch { start: bead_after(@start, 1 - @span % 2), span: Span.of(@span - 1) else return self }
 }
 
+// Its two halves in clockwise order. The first gets the extra edge, if the number is odd.
+pub fn Stretch.halves(self) -> (Stretch, Stretch) {
+  claim result.0.start == @start and result.0.end() == result.1.start and result.1.end() == @end()
+  claim result.0.span + result.1.span == @span and 0 <= result.0.span - result.1.span <= 1
+
+  first = Stretch { start: @start, span: @span - @span / 2 }
+  (first, Stretch { start: first.end(), span: @span / 2 })
+}
+
 // Its beads in order, with both ends.
 pub fn Stretch.beads(self) -> List<Bead> {
   List.filled_by(@span + 1, step => bead_after(@start, step))
