@@ -101,6 +101,14 @@ pub fn move(index: Size, stretch: Stretch) {
   adopt(changed)
 }
 
+// No mark changes its number, so unlike other edits that add one, this keeps the choice.
+pub fn split(index: Size) {
+  var changed = copy @plan
+  changed.split(index)
+  hand.let_go()
+  step_to(@work.with_plan(changed))
+}
+
 pub fn set_pull(index: Size, pull: Pull) {
   var changed = copy @plan
   changed.set_pull(index, pull)

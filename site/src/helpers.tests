@@ -18,6 +18,23 @@ pub fn open_stall(address: Str = "/", browser: Str = "tab") -> BrowserTab {
   tab
 }
 
+// Pieces are ready at once in this tab.
+pub fn open_still() -> BrowserTab {
+  tab = open_stall()
+  tab.set_reduced_motion(true)
+  tab
+}
+
+// Shows these threads on the horse.
+pub fn open_with(threads: Str) -> BrowserTab {
+  tab = open_still()
+  tab.store(:local, "sugar-horse", `{"drafts":{"horse":"` + threads + `"}}`)
+  wait(400ms)
+  tab
+}
+
+pub fn saved(tab: BrowserTab) -> Text { tab.stored(:local, "sugar-horse") else "" }
+
 // Where a place in the picture is on the canvas, while the player is tying.
 pub fn pixel_of(tab: BrowserTab, point: Point, animal: Animal = :horse) -> Point {
   box = tab.bounding_box(stage)

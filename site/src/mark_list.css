@@ -54,6 +54,13 @@ li.chosen {
   flex: 1;
 }
 
+/* It has a line to itself, so no button moves from under the pointer when a waist becomes a limb. */
+.split {
+  width: 100%;
+  margin: -0.25rem 0 0.15rem;
+  background: #2e2a52;
+}
+
 .tag {
   display: grid;
   place-items: center;

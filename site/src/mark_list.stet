@@ -1,17 +1,18 @@
 // The list of ties and cooled stretches, numbered as their tags are.
 import icons { Icon }
+import widgets/toasts
 import ./bench
 import ./hand
 import ./rules/lie { hour_of }
-import ./rules/plan { Mark, Pull }
+import ./rules/plan { Mark, Pull, SplitRefusal }
 import ./rules/ring { Stretch }
 
 pub view MarkList() {
   <div class="marks" tabindex="-1">
     if bench.plan.marks.is_empty() { <Primer/> }
     <ol aria-label="Threads and cooled stretches">
-      // A row keeps the focus while its mark is adjusted. After a cut the rows are new, so the page
-      // drops the second half of a double click.
+      // A row keeps the focus while its mark is adjusted. After a cut or a split the rows are new,
+      // so the page drops the second half of a double click or tap.
       for index, mark in bench.plan.marks key (index, bench.plan.marks.size) {
         <Row index={index} mark={mark}/>
       }
@@ -75,6 +76,9 @@ view Row(index: Size, mark: Mark) {
       <Icon name={if mark.is_tie() { icons.scissors } else { icons.flame }}/>
     </button>
     if @is_chosen { <Nudges index={index} stretch={mark.stretch}/> }
+    if @is_chosen and mark.is_limb() {
+      <button id="split" class="small split" on.click={split(index, event)}>"Split in two"</button>
+    }
   </li>
 }
 
@@ -98,4 +102,22 @@ view Nudges(index: Size, stretch: Stretch) {
     <button class="small" on.click={bench.move(index, stretch.narrower())}>"Narrower"</button>
     <button class="small" on.click={bench.move(index, stretch.wider())}>"Wider"</button>
   </div>
+}
+
+// A refusal is a toast, since on a phone the caption can be a long way above this button.
+fn split(index: Size, event: PointerEvent) {
+  if event.click_count > 1 { return }
+  bench.split(index) catch refusal { return toasts.show(reason_for(refusal), kind: :warning) }
+
+  // The row is new, and so is its button.
+  Window.focus("split")
+}
+
+fn reason_for(refusal: SplitRefusal) -> Text {
+  match refusal {
+    :too_narrow => "That limb is too narrow to split."
+    :out_of_ties =>
+      "All {bench.plan.animal.ties_allowed} threads are tied. Cut one, to split that limb."
+    :half_is_tied => "Half of that limb is already tied. Move that thread, or cut it."
+  }
 }

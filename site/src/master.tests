@@ -2,8 +2,8 @@ import test_tabs { BrowserTab, css, wait }
 import vectors { vec2 }
 import ./helpers {
   ask_for_tip, borrow_masters, caption, drag_beads, hear_out, ice, knots, likeness, listed,
-  make_first_thread_snug, open_stall, paint_at, pixel_of, point_to, pulls, said, stage, swap_button,
-  thinking,
+  make_first_thread_snug, open_still, open_with, paint_at, pixel_of, point_to, pulls, said, saved,
+  stage, swap_button, thinking,
 }
 import ./rules/helpers as marks { tie }
 import ./rules/lie { tag_of }
@@ -13,13 +13,6 @@ import ./rules/piece
 import ./rules/recipe
 
 with test_tabs
-
-// Pieces are ready at once in this tab.
-fn open_still() -> BrowserTab {
-  tab = open_stall()
-  tab.set_reduced_motion(true)
-  tab
-}
 
 fn tie_six(tab: BrowserTab) {
   for (from, to) in [(3, 12), (14, 24), (36, 47), (47, 56), (62, 84), (106, 118)] {
@@ -53,14 +46,6 @@ test "H asks for a tip, and Escape dismisses it" {
   expect hear_out(tab) == "Add a snug tie at 2 o'clock: from 67% to 70%."
   tab.press("escape")
   expect said(tab) == "" and not tab.is_visible("Try it")
-}
-
-// Shows these threads on the horse.
-fn open_with(threads: Str) -> BrowserTab {
-  tab = open_still()
-  tab.store(:local, "sugar-horse", `{"drafts":{"horse":"` + threads + `"}}`)
-  wait(400ms)
-  tab
 }
 
 fn is_green_at(tab: BrowserTab, point: Point) -> Bool {
@@ -124,8 +109,6 @@ fn tie_by_keys(tab: BrowserTab, from: Int, to: Int) {
   for _ in from..to { tab.press("right") }
   tab.press("enter")
 }
-
-fn saved(tab: BrowserTab) -> Text { tab.stored(:local, "sugar-horse") else "" }
 
 test "four tips in a row are four steps to undo" {
   set_time_limit(5m)
