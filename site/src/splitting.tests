@@ -1,8 +1,8 @@
 import json { Json }
 import test_tabs { BrowserTab, css, wait }
 import ./helpers {
-  ask_for_tip, drag_beads, ice, knots, likeness, listed, open_stall, open_still, pulls, said, saved,
-  stage, supplies, swap_button,
+  ask_for_tip, drag_beads, ice, knots, likeness, listed, open_stall, open_still, open_with, pulls,
+  said, saved, stage, supplies, swap_button,
 }
 import ./rules/animal { Animal }
 import ./rules/recipe
@@ -10,6 +10,7 @@ import ./rules/recipe
 with test_tabs
 
 const split_button = "Split in two"
+const toast = css(".toasts [data-kind]")
 
 data Saved { drafts: Map<Text, Text> = Map() }
 Saved is Json
@@ -153,4 +154,92 @@ test "a split makes a friend's threads mine, and leaves what's aside alone" {
   expect tab.is_visible("Horse, best 59%")
   for button in ["Back to my threads", swap_button] { tab.click(button) }
   expect ends(tab) == ["12 to 22"] and listed(tab).size == 1
+}
+
+test "a split that has no thread to spare, or would tie one twice, says why and leaves the tip" {
+  set_time_limit(3m)
+  (threads, reason) = each(
+    (
+      "snug.36.22-snug.0.5-snug.10.5-snug.20.5-snug.70.5-snug.80.5-snug.90.5",
+      "All 7 threads are tied. Cut one, to split that limb.",
+    ),
+    ("snug.36.22-tight.47.11", "Half of that limb is already tied. Move that thread, or cut it."),
+  )
+
+  tab = open_with(threads)
+  (before, tip) = (saved(tab), ask_for_tip(tab))
+  tab.click("Adjust 1")
+  tab.double_click(split_button)
+  expect tab.is_visible(reason) and tab.count(toast) == 1 and chosen(tab) == ["1"]
+  expect saved(tab) == before and tab.is_disabled("Undo")
+  expect said(tab) == tip and tab.is_visible("Try it")
+}
+
+test "a held Enter splits once, and a second press splits the first half" {
+  tab = open_with("snug.10.40")
+  tab.click("Adjust 1")
+  tab.focus(split_button)
+  tab.key_down("enter")
+  for _ in 0..3 { tab.key_repeat("enter") }
+  tab.key_up("enter")
+  expect ends(tab) == ["10 to 30", "30 to 50"]
+  tab.press("enter")
+  expect ends(tab) == ["10 to 20", "30 to 50", "20 to 30"]
+}
+
+test "the button comes when a waist is narrowed to a limb, and moves no other" {
+  tab = open_with("snug.10.41")
+  tab.click("Adjust 1")
+  before = tab.bounding_box("Narrower")
+  tab.click("Narrower")
+  expect tab.is_visible(split_button) and tab.bounding_box("Narrower") == before
+}
+
+// A page scrolls by whole pixels, so a part of one may be left below the window.
+fn is_in_window(tab: BrowserTab, target: Str, width: Int, height: Int) -> Bool {
+  box = tab.bounding_box(target)
+  box.x >= 0.0
+    and box.x + box.width <= F64(width)
+    and box.y >= 0.0
+    and box.y + box.height <= F64(height) + 1.0
+}
+
+test "at the foot of a phone's longest list, a double tap splits once, and a refusal is in sight" {
+  set_time_limit(2m)
+  (width, height) = each((320, 480), (390, 750), (568, 300))
+  tab = open_with(
+    "snug.0.5-snug.6.5-snug.12.5-snug.18.5-snug.24.5-chill.40.4-chill.50.4-chill.60.4-snug.70.40"
+  )
+
+  tab.resize(width, height)
+  tab.tap("Adjust 9")
+  wait(1s)
+  for _ in 0..2 { tab.tap(split_button) }
+  wait(1s)
+  expect ends(tab)[8..] == ["70 to 90", "90 to 110"] and tab.count(toast) == 0
+  expect is_in_window(tab, split_button, width, height)
+  expect not tab.overflows_horizontally(css("html"))
+    and not tab.overflows_horizontally(css(".marks"))
+  tab.tap(split_button)
+  wait(1s)
+  expect tab.count(toast) == 1
+  expect is_in_window(tab, toast, width, height)
+}
+
+test "a split shows in another tab, which can split the new half" {
+  (first, second) = (open_with("snug.10.40"), open_still())
+  second.click("Adjust 1")
+  split(first, 1)
+  expect listed(second).size == 2 and chosen(second) == []
+  split(second, 2)
+  expect ends(first) == ["10 to 30", "30 to 40", "40 to 50"] and listed(first).size == 3
+}
+
+test "in a tab that slept, a split is dropped for the newer threads, and nothing stays chosen" {
+  tab = open_with("snug.10.20-snug.60.20")
+  tab.click("Adjust 2")
+  tab.store(:local, "sugar-horse", `{"drafts":{"horse":"snug.25.10"}}`, is_heard: false)
+  tab.click(split_button)
+  wait(400ms)
+  expect ends(tab) == ["25 to 35"] and knots(tab) == [25, 35] and chosen(tab) == []
 }
