@@ -5,12 +5,14 @@ import ./helpers {
   make_first_thread_snug, open_still, open_with, paint_at, pixel_of, point_to, pulls, said, saved,
   stage, swap_button, thinking,
 }
+import ./rules/animal { Animal }
 import ./rules/helpers as marks { tie }
 import ./rules/lie { tag_of }
 import ./rules/limp
 import ./rules/outline { Point }
 import ./rules/piece
 import ./rules/recipe
+import ./rules/silhouette { silhouette_of }
 
 with test_tabs
 
@@ -99,6 +101,20 @@ test "on a phone, the tip, its buttons and the whole loop are in the window toge
   for bead in [30, 90] {
     expect 6.0 < canvas.y + pixel_of(tab, limp.points[bead]).y < card.y - 6.0
   }
+}
+
+test "at 1200 by 760, the card covers none of any silhouette, and the loop doesn't move" {
+  set_time_limit(5m)
+  animal = each(Animal.all)
+  tab = open_with("snug.36.22-snug.62.22")
+  tab.click(animal.title)
+  canvas = tab.bounding_box(stage)
+  expect ask_for_tip(tab).ends_with("%.") and tab.bounding_box(stage) == canvas
+  lowest = silhouette_of(animal).points.max_by(point => point.y) else panic("no silhouette")
+  expect canvas.y + pixel_of(tab, lowest, animal: animal).y + 4.0 < tab.bounding_box(css("#tip")).y
+
+  // His new tie is painted over the knot at 58.
+  if animal == :horse { expect knots(tab) == [36, 62, 84] }
 }
 
 // The pointer would draw a tie to a knot that's one bead away, and the keyboard doesn't.

@@ -2,6 +2,10 @@
 import vectors { vec2 }
 import ./outline { Point, bounds }
 
+// The master's card needs this many pixels at the canvas's foot, beyond the usual margin. They're
+// left free even when he's silent, so that the loop doesn't move when he speaks.
+const card_room = 32.0
+
 // `size` is the canvas's, in CSS pixels, and `scale` is how many of those make one unit.
 pub data Camera { size: Point, center: Point, scale: F64 }
 
@@ -14,8 +18,11 @@ pub fn Camera.showing(points: [Point], size: Point, margin: F64) -> Camera {
 
 // Shows the whole silhouette, unless the loop would then be too small for a finger.
 pub fn Camera.for_tying(silhouette: [Point], size: Point) -> Camera {
-  whole = Camera.showing(silhouette, size, 36.0)
-  if whole.scale >= 0.7 { return whole }
+  if Camera.showing(silhouette, size, 36.0).scale >= 0.7 {
+    above_card = Camera.showing(silhouette, size - vec2(0.0, card_room), 36.0)
+    return Camera { size, center: above_card.to_picture(size / 2.0), scale: above_card.scale }
+  }
+
   Camera { size, center: vec2(0.0, 0.0), scale: min(min(size.x / 390.0, size.y / 260.0), 1.0) }
 }
 
