@@ -88,7 +88,18 @@ fn blow_loop(tab: BrowserTab, model: Model) {
   tab.click("Back to my threads")
 }
 
-type Step = tie | cut | start_over | master | link | swap | undo | redo | reload | other_animal
+type Step =
+  | tie
+  | cut
+  | split
+  | start_over
+  | master
+  | link
+  | swap
+  | undo
+  | redo
+  | reload
+  | other_animal
 
 fn play(tab: BrowserTab, edit game: Game, step: Step, edit chance: random.Rng) {
   match step {
@@ -97,6 +108,11 @@ fn play(tab: BrowserTab, edit game: Game, step: Step, edit chance: random.Rng) {
       drag_beads(tab, start, start + 10)
     }
     :cut => if tab.is_visible("Cut thread 1") { tab.click("Cut thread 1") }
+    :split => if tab.is_visible("Adjust 1") {
+      tab.click("Adjust 1")
+      if tab.is_visible("Split in two") { tab.click("Split in two") }
+      tab.press("escape")
+    }
     :start_over => if not tab.is_disabled("Start over") { tab.click("Start over") }
     :master => {
       tab.click("Watch the master")
@@ -131,7 +147,7 @@ fn play(tab: BrowserTab, edit game: Game, step: Step, edit chance: random.Rng) {
   if step is :reload | :other_animal { game = Game { now: game.now } }
 
   // What an ordinary edit does to the loop is tested elsewhere.
-  if step is :tie | :cut | :start_over {
+  if step is :tie | :cut | :split | :start_over {
     game.go_to(Model { ..game.now, on_loop: saved_loop(tab) })
   }
 }
@@ -154,7 +170,7 @@ test "whatever has been borrowed, only the player's own marks bear their name or
 test "whatever is borrowed, swapped or undone, the page keeps the threads that the model does" {
   set_time_limit(3m)
   var chance = random.new(each(0..4)), game = Game {}
-  often: List<Step> = [:tie, :tie, :master, :link, :link, :swap, :undo]
+  often: List<Step> = [:tie, :tie, :split, :master, :link, :link, :swap, :undo]
   var steps = Step.all[..] + Step.all + often + often + often
   chance.shuffle(edit steps)
   tab = open_stall()
