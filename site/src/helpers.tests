@@ -1,9 +1,11 @@
+import json { Json }
 import test_tabs { BrowserTab, TestColor, becomes_true, css, open_blank_tab, wait }
 import vectors { vec2 }
 import ./rules/animal { Animal }
 import ./rules/camera { Camera }
 import ./rules/limp
 import ./rules/outline { Point, inward_at }
+import ./rules/recipe
 import ./rules/ring { Bead }
 import ./rules/silhouette { silhouette_of }
 
@@ -25,6 +27,23 @@ pub fn open_still() -> BrowserTab {
   tab
 }
 
+// Pieces are ready at once in this tab too.
+pub fn open_touch_screen(width: Int, height: Int) -> BrowserTab {
+  tab = open_blank_tab()
+  tab.add_touch_screen()
+  tab.resize(width, height)
+  tab.set_frame_rate(4)
+  tab.set_reduced_motion(true)
+  tab.visit("/")
+  wait(400ms)
+  tab
+}
+
+const whole_page = css("html")
+
+// How far down the page has been scrolled.
+pub fn scrolled(tab: BrowserTab) -> F64 { -tab.bounding_box(whole_page).y }
+
 // Shows these threads on the horse.
 pub fn open_with(threads: Str) -> BrowserTab {
   tab = open_still()
@@ -34,6 +53,17 @@ pub fn open_with(threads: Str) -> BrowserTab {
 }
 
 pub fn saved(tab: BrowserTab) -> Text { tab.stored(:local, "sugar-horse") else "" }
+
+data Saved { drafts: Map<Text, Text> = Map() }
+Saved is Json
+
+// The saved marks in order, each as its two ends, such as "36 to 47".
+pub fn ends(tab: BrowserTab, animal: Animal = :horse) -> List<Text> {
+  written =
+    json.decode<Saved>(tab.stored(:local, "sugar-horse") else "\{}").drafts.get(animal.name) else ""
+  plan = recipe.parse(animal, written) else panic("not a plan")
+  plan.marks.map(mark => "{mark.stretch.start} to {mark.stretch.end()}")
+}
 
 // Where a place in the picture is on the canvas, while the player is tying.
 pub fn pixel_of(tab: BrowserTab, point: Point, animal: Animal = :horse) -> Point {
@@ -82,6 +112,8 @@ pub fn caption(tab: BrowserTab) -> Text { tab.texts(css(".caption"))[0] }
 pub const ice = css(".tools .ice")
 
 pub fn listed(tab: BrowserTab) -> List<Text> { tab.texts(css(".marks .name")) }
+
+pub fn chosen(tab: BrowserTab) -> List<Text> { tab.texts(css(".marks .chosen .tag")) }
 
 // Each tie's pull, in the order of the list.
 pub fn pulls(tab: BrowserTab) -> List<Text> {

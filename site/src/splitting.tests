@@ -1,8 +1,7 @@
-import json { Json }
 import test_tabs { BrowserTab, css, wait }
 import ./helpers {
-  ask_for_tip, drag_beads, ice, knots, likeness, listed, open_stall, open_still, open_with, pulls,
-  said, saved, stage, supplies, swap_button,
+  ask_for_tip, chosen, drag_beads, ends, ice, knots, likeness, listed, open_stall, open_still,
+  open_with, pulls, said, saved, stage, supplies, swap_button,
 }
 import ./rules/animal { Animal }
 import ./rules/recipe
@@ -12,21 +11,9 @@ with test_tabs
 const split_button = "Split in two"
 const toast = css(".toasts [data-kind]")
 
-data Saved { drafts: Map<Text, Text> = Map() }
-Saved is Json
-
-// The saved marks in order, each as its two ends, such as "36 to 47".
-fn ends(tab: BrowserTab, animal: Animal = :horse) -> List<Text> {
-  written = json.decode<Saved>(saved(tab)).drafts.get(animal.name) else ""
-  plan = recipe.parse(animal, written) else panic("not a plan")
-  plan.marks.map(mark => "{mark.stretch.start} to {mark.stretch.end()}")
-}
-
 fn split(tab: BrowserTab, number: Int) {
   for button in ["Adjust {number}", split_button] { tab.click(button) }
 }
-
-fn chosen(tab: BrowserTab) -> List<Text> { tab.texts(css(".marks .chosen .tag")) }
 
 fn blows_to(tab: BrowserTab) -> Text {
   tab.click("Blow")
