@@ -1,6 +1,5 @@
 .marks {
   flex: 1;
-  min-height: 5rem;
   overflow-y: auto;
   outline: none;
 }

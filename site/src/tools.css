@@ -36,7 +36,26 @@
   box-shadow: inset 0 0 0 2px var(--tint);
 }
 
+/* Its width is capped so that Redo doesn't move sideways when a longer list brings a scroll bar. */
 .edits {
   display: flex;
   justify-content: space-between;
+  max-width: 22rem;
+  touch-action: manipulation;
+}
+
+.prop {
+  position: absolute;
+  top: 0;
+  width: 1px;
+  visibility: hidden;
+}
+
+/* In a wide window its height doesn't depend on what's in it, so no step scrolls the panel. */
+.threads {
+  display: flex;
+  flex: 1;
+  flex-direction: column;
+  gap: 0.75rem;
+  min-height: 7rem;
 }
