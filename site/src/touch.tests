@@ -1,11 +1,14 @@
 // Which touches on the picture scroll the page, and which work on the loop.
+import random
 import test_tabs { BrowserTab, wait }
 import vectors { vec2 }
-import ./helpers { ends, ice, likeness, open_touch_screen, pixel_of, scrolled, stage }
+import ./helpers {
+  caption, chosen, drag, ends, ice, likeness, open_touch_screen, pixel_of, saved, scrolled, stage,
+}
 import ./rules/helpers as marks { chill }
 import ./rules/lie { tag_of }
 import ./rules/limp
-import ./rules/outline { Point }
+import ./rules/outline { Point, inward_at }
 
 with test_tabs
 
@@ -51,4 +54,105 @@ test "a finger drags a number that lies outside the loop, and the page doesn't s
   expect ends(tab) == ["98 to 102"]
   (from, to) = (pixel_of(tab, tag_of(chill(98, 4))), pixel_of(tab, tag_of(chill(108, 4))))
   expect swipe(tab, from, to) == 0.0 and ends(tab) == ["108 to 112"]
+}
+
+// A phone that shows a limb, and a cooled stretch whose number lies outside the loop.
+fn open_marked() -> BrowserTab {
+  tab = open_touch_screen(390, 664)
+  tab.store(:local, "sugar-horse", `{"drafts":{"horse":"snug.36.11-chill.88.4"}}`)
+  wait(400ms)
+  tab
+}
+
+// That many units outside the loop, or inside it if that's negative.
+fn off_bead(bead: Int, distance: F64) -> Point {
+  limp.points[bead] - inward_at(limp.points, bead) * distance
+}
+
+// A tap counts as on the loop within 32 units of it, and as on a number within 13.
+fn draw_clear_start(tab: BrowserTab, edit chance: random.Rng) -> Point {
+  box = tab.bounding_box(stage)
+  loop {
+    point =
+      off_bead(chance.below(120), 33.0 + 150.0 * chance.float() * chance.float() * chance.float())
+    pixel = pixel_of(tab, point)
+    is_on_canvas = 2.0 < pixel.x < box.width - 2.0 and 2.0 < pixel.y < box.height - 2.0
+    if is_on_canvas and (point - tag_of(chill(88, 4))).length() > 14.0 { return pixel }
+  }
+}
+
+const upward = vec2(0.0, -100.0)
+
+type Doing = tying | cooling | half_tied | adjusting
+
+test "a clear touch scrolls the page, and changes no mark wherever it ends" {
+  set_time_limit(4m)
+  doing = each(Doing.all)
+  tab = open_marked()
+  match doing {
+    :tying => {}
+    :cooling => tab.tap(ice)
+    :half_tied => tap_bead(tab, 10)
+    :adjusting => tab.tap("Adjust 2")
+  }
+
+  var chance = random.new(Int(doing))
+  (before, advice) = (saved(tab), caption(tab))
+  starts = List.filled_by(4, _ => draw_clear_start(tab, edit chance))
+  for start in starts {
+    scroll_to_top(tab)
+    _ = swipe(tab, start, at_bead(tab, chance.below(120)))
+    scroll_to_top(tab)
+    expect swipe(tab, start, start + upward) > 50.0
+    expect saved(tab) == before and caption(tab) == advice
+  }
+
+  // A tap on the sky lets go of the chosen mark, as a click does.
+  scroll_to_top(tab)
+  for start in starts {
+    expect swipe(tab, start, start) == 0.0 and saved(tab) == before
+  }
+
+  expect tab.is_disabled("Undo") and chosen(tab) == []
+  if doing == :half_tied {
+    tap_bead(tab, 22)
+    expect ends(tab) == ["36 to 47", "88 to 92", "10 to 22"]
+  }
+}
+
+test "a touch in the loop, near it or on a number never scrolls the page" {
+  set_time_limit(2m)
+  tab = open_marked()
+  var chance = random.new(0)
+  starts = [off_bead(30, 31.0), off_bead(90, 36.0), vec2(0.0, 0.0)][..]
+    + List.filled_by(8, _ => off_bead(chance.below(120), 31.0 - 100.0 * chance.float()))
+
+  for start in starts {
+    before = saved(tab)
+    expect swipe(tab, pixel_of(tab, start), pixel_of(tab, start) + upward) == 0.0
+    if saved(tab) != before { tab.press("ctrl+z") }
+  }
+}
+
+test "while a piece is blown or shown, a touch where the loop was scrolls the page" {
+  set_time_limit(2m)
+  tab = open_marked()
+
+  // The page is short during a breath, so this leaves it somewhere to scroll to.
+  tab.resize(390, 450)
+  is_shown = each(false, true)
+  tab.set_reduced_motion(is_shown)
+  tab.tap("Blow")
+  before = saved(tab)
+  for start in [at_bead(tab, 30), pixel_of(tab, tag_of(chill(88, 4)))] {
+    expect swipe(tab, start, start + vec2(0.0, -60.0)) > 20.0 and saved(tab) == before
+  }
+
+  expect likeness(tab).is_empty() != is_shown
+}
+
+test "a mouse still ties from the sky" {
+  tab = open_marked()
+  drag(tab, off_bead(30, 60.0), limp.points[90])
+  expect ends(tab)[2..] == ["30 to 90"]
 }
