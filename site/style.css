@@ -62,7 +62,7 @@ main {
   width: 100%;
   height: 100%;
   cursor: crosshair;
-  touch-action: none;
+  touch-action: manipulation;
 }
 
 #stage:focus-visible {

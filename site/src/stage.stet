@@ -10,6 +10,7 @@ import ./paint/brush
 import ./paint/finale
 import ./paint/tying { Tying }
 import ./rules/camera { Camera }
+import ./rules/grip { is_clear }
 import ./rules/outline { Point }
 import ./rules/recipe
 import ./rules/silhouette { silhouette_of }
@@ -42,29 +43,52 @@ live description = if breath.show?.piece is some(piece) {
 // The pointer that's pressed. Any other finger is ignored until it lifts.
 var pressed_id: Int? = none
 
+// Whether the latest press is left to the page, to scroll with. The hand isn't told of it.
+var is_left_to_page = false
+
 fn place_of(event: PointerEvent) -> Point { @tying_camera.to_picture(vec2(event.x, event.y)) }
 
 fn press(event: PointerEvent) {
-  if event.button != 0 or @pressed_id is not none or breath.show is not none { return }
+  if event.button != 0 or @pressed_id is not none { return }
   @pressed_id = event.id
-  hand.press(place_of(event))
+  @is_left_to_page =
+    breath.show is not none or (event.touch and is_clear(place_of(event), bench.plan))
+  if not @is_left_to_page { hand.press(place_of(event)) }
 }
 
 fn move(event: PointerEvent) {
   if breath.show is not none { return }
-  if (@pressed_id else event.id) == event.id { hand.point_at(place_of(event)) }
+  is_followed = if @pressed_id is some(id) {
+    id == event.id and not @is_left_to_page
+  } else {
+    not event.touch
+  }
+
+  if is_followed { hand.point_at(place_of(event)) }
 }
 
 fn release(event: PointerEvent) {
   if @pressed_id != event.id { return }
   @pressed_id = none
-  hand.release(place_of(event))
+  if not @is_left_to_page {
+    hand.release(place_of(event))
+  } else if hand.grip is none {
+    // The page didn't scroll, so this was a tap on the sky.
+    hand.empty()
+  }
 }
 
 fn interrupt(event: PointerEvent) {
   if @pressed_id != event.id { return }
   @pressed_id = none
-  hand.let_go()
+  if not @is_left_to_page { hand.let_go() }
+}
+
+fn observe(canvas: HTMLCanvasElement) {
+  ResizeObserver(_ => measure(canvas)).observe(canvas)
+
+  // No style can stop just some of a canvas's touches from scrolling, and nor can a pointer event.
+  canvas.on_touchmove(event => if not @is_left_to_page { event.prevent_default() }, passive: false)
 }
 
 fn measure(canvas: HTMLCanvasElement) {
@@ -99,7 +123,7 @@ pub view Stage() {
     on.pointercancel={interrupt(event)}
     on.lostpointercapture={interrupt(event)}
     on.pointerleave={hand.hide_cursor()}
-    on.mount={ResizeObserver(_ => measure(element)).observe(element)}
+    on.mount={observe(element)}
   ></canvas>
   <p id="keys" class="keys">
     "Arrows walk round the loop, and Enter fixes each end. "

@@ -2,7 +2,7 @@
 // that's interrupted is simply forgotten.
 import ./lie { tag_of }
 import ./limp
-import ./outline { Point }
+import ./outline { Point, depth_of }
 import ./plan { Kind, Mark, Plan, longest_chill, mark_on }
 import ./ring { Bead, Stretch, bead_after, steps_between }
 
@@ -91,4 +91,11 @@ pub fn bead_for(point: Point, hold: Hold, plan: Plan) -> Bead {
 
 pub fn is_near_loop(point: Point) -> Bool {
   (limp.points[limp.nearest_bead(point)] - point).length() < 32.0
+}
+
+// Whether a point is outside the loop, too far away to count as on it, and on no mark's tag.
+pub fn is_clear(point: Point, plan: Plan) -> Bool {
+  depth_of(point, limp.points) < 0.0
+    and not is_near_loop(point)
+    and grip_on_mark(point, plan, none) is none
 }
