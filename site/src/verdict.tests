@@ -2,7 +2,7 @@ import test_tabs { BrowserTab, becomes_true, css, wait }
 import vectors { vec2 }
 import ./helpers {
   Paint, blow, borrow_masters, caption, drag_beads, likeness, listed, open_stall, paint_at,
-  paint_of, stage,
+  paint_of, stage, tie_mine,
 }
 import ./rules/animal { Animal }
 import ./rules/camera { Camera }
@@ -211,4 +211,16 @@ test "someone who asks for less motion gets the finished piece at once" {
   tab.set_reduced_motion(true)
   tab.click("Blow")
   expect likeness(tab) == ["47%"]
+}
+
+test "a won star is solid and an unwon one is hollow, in the verdict and on the shelf" {
+  tab = open_stall()
+  tab.set_reduced_motion(true)
+  tab.click("Blow")
+  expect likeness(tab) == ["47%"] and tab.texts(css(".stars")) == List.filled(7, Text("☆☆☆"))
+  tab.click("Back to my threads")
+  tie_mine(tab)
+  tab.click("Blow")
+  expect likeness(tab) == ["56%"] and tab.texts(css(".verdict .stars")) == ["★☆☆"]
+  expect tab.texts(css(".shelf .stars")) == ["★☆☆", "☆☆☆", "☆☆☆", "☆☆☆", "☆☆☆", "☆☆☆"]
 }
