@@ -7,7 +7,7 @@ import os from "node:os";
 import path from "node:path";
 
 const types = { ".html": "text/html", ".js": "text/javascript", ".svg": "image/svg+xml" };
-const density = 3;
+const density = 2;
 
 function serve(request, response) {
   const file = path.join(process.env.SITE, request.url === "/" ? "index.html" : request.url);
@@ -32,11 +32,16 @@ function connect(chromium) {
   });
 }
 
-// This runs in the page. It gives the luminance of each pixel in each box of a screenshot.
-async function luminances(png, boxes, density) {
-  const picture = await createImageBitmap(new Blob([Uint8Array.from(atob(png), c => c.charCodeAt())]));
-  const pen = new OffscreenCanvas(picture.width, picture.height).getContext("2d");
+// These two run in the page, which can decode a screenshot.
+async function keepScreenshot(png) {
+  const picture = new Image();
+  picture.src = `data:image/png;base64,${png}`;
+  await picture.decode();
+  window.pen = new OffscreenCanvas(picture.width, picture.height).getContext("2d");
   pen.drawImage(picture, 0, 0);
+}
+
+function luminances(boxes, density) {
   const linear = byte => byte <= 10 ? byte / 3294.6 : ((byte / 255 + 0.055) / 1.055) ** 2.4;
   return boxes.map(({ x, y, width, height }) => {
     const { data } = pen.getImageData(x * density, y * density, width * density, height * density);
@@ -75,7 +80,7 @@ async function openTab(command, scheme) {
     return result.value;
   }
 
-  // Presses a button once it's there, and waits for any fade to end.
+  // Presses the button whose name starts so, once it's there, and waits for any fade to end.
   const click = name => run(async name => {
     const find = () => [...document.querySelectorAll("button")]
       .find(button => (button.ariaLabel ?? button.textContent).startsWith(name));
@@ -85,14 +90,16 @@ async function openTab(command, scheme) {
     await Promise.allSettled(document.getAnimations().map(animation => animation.finished));
   }, name);
 
-  // Gives each box's pixels, as pairs of a luminance and how many have it.
-  async function look(boxes) {
-    const { data } = await send("Page.captureScreenshot");
-    return run(luminances, data, boxes, density);
+  async function screenshot() {
+    const { data } = await send("Page.captureScreenshot", { optimizeForSpeed: true });
+    await run(keepScreenshot, data);
   }
 
+  // Gives each box's pixels in the last screenshot, as pairs of a luminance and how many have it.
+  const look = boxes => run(luminances, boxes, density);
+
   await send("Page.navigate", { url: `${process.env.URL}/` });
-  return { run, click, look };
+  return { run, click, screenshot, look };
 }
 
 // Calls `check` with a fresh tab in a light contrast theme, and then in a dark one.
