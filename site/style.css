@@ -196,6 +196,20 @@ button.main {
   }
 }
 
+/* The look exempts a pressed button from a contrast theme's colors, so the page's own would show on
+   the theme's background. These outrank them all. */
+@media (forced-colors: active) {
+  [aria-pressed="true"] {
+    background: Highlight !important;
+    box-shadow: none !important;
+  }
+
+  [aria-pressed="true"],
+  [aria-pressed="true"] * {
+    color: HighlightText !important;
+  }
+}
+
 dialog {
   background: var(--panel);
 }

@@ -47,3 +47,9 @@ svg {
   stroke: #d9b679;
   stroke-width: 4;
 }
+
+@media (forced-colors: active) {
+  .shadow {
+    fill: currentColor;
+  }
+}

@@ -27,7 +27,7 @@ h2 {
 }
 
 .stars {
-  color: #45406f;
+  color: #7a74b3;
   line-height: 1;
 }
 

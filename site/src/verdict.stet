@@ -36,7 +36,9 @@ fn with_article(animal: Animal) -> Text {
 
 pub view Stars(count: Size) {
   <span class="stars" role="img" aria-label="{count} of 3 stars">
-    for star in 0..3 { <span class.won={star < count}>"★"</span> }
+    for star in 0..3 {
+      if star < count { <span class="won">"★"</span> } else { <span>"☆"</span> }
+    }
   </span>
 }
 
