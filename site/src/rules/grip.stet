@@ -52,9 +52,34 @@ fn Grip.stretch_for(self, kind: Kind) -> Stretch {
   Stretch.between(@from, bead_after(@from, if whole.start == @from { steps } else { -steps }))
 }
 
+// Whether a mark's tag reaches a point. That includes its rim, and the chosen one's white ring.
+spec fn is_on_tag(point: Point, plan: Plan, chosen: Size?, index: Size) -> Bool {
+  (tag_of(plan.marks[index]) - point).length() <= if chosen == index { 12.75 } else { 10.5 }
+}
+
+// The chosen mark's tag lies on all the others, and otherwise a later one lies on an earlier one.
+spec fn is_hidden(point: Point, plan: Plan, chosen: Size?, index: Size) -> Bool {
+  chosen != index and any other in 0..plan.marks.size {
+    (chosen == other or other > index) and is_on_tag(point, plan, chosen, other)
+  }
+}
+
 // Takes hold of a mark, if the press is on one. Only the chosen mark's ends can be held, since
 // otherwise no new tie could start from an old knot.
 pub fn grip_on_mark(point: Point, plan: Plan, chosen: Size?) -> Grip? {
+  spec is_on_end = chosen is some(index) and end_near(point, plan.marks[index].stretch) is not none
+  claim if is_on_end { result?.hold is some(:end(index)) and chosen == index }
+
+  // Otherwise a press on a tag takes the one that shows there.
+  claim every index in 0..plan.marks.size {
+    if is_on_tag(point, plan, chosen, index) and not is_hidden(point, plan, chosen, index) {
+      is_on_end or result?.hold == Hold.tag(index)
+    }
+  }
+
+  // No press takes a tag that's under another there.
+  claim if result?.hold is some(:tag(index)) { not is_hidden(point, plan, chosen, index) }
+
   if chosen is some(index) and end_near(point, plan.marks[index].stretch) is some((held, other)) {
     return Grip { hold: :end(index), from: other, to: held }
   }
