@@ -30,7 +30,6 @@ pub fn paint_change(pen: Pen, tip: Tip) {
 
       dot(pen, tag_of(mark), tag_radius + 4.0, "transparent")
       stroke_jade(pen)
-      marks.paint_tag(pen, mark, index + 1)
     }
   }
 }

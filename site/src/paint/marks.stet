@@ -1,7 +1,7 @@
 // The threads and the frost.
 import browser
 import ../rules/bubble { Bubble }
-import ../rules/lie { along_thread, outward, tag_of, tag_radius }
+import ../rules/lie { along_thread, outward, rim_radius, ring_radius, tag_of, tag_radius }
 import ../rules/limp
 import ../rules/outline { Point }
 import ../rules/plan { Mark, Pull }
@@ -22,8 +22,6 @@ pub fn paint_limp(pen: Pen, marks: [Mark]) {
   for mark in marks {
     if mark.kind is :tie(pull) { paint_limp_thread(pen, mark.stretch, pull) }
   }
-
-  for index, mark in marks { paint_tag(pen, mark, index + 1) }
 }
 
 fn paint_limp_thread(pen: Pen, stretch: Stretch, pull: Pull) {
@@ -84,10 +82,19 @@ pub fn paint_frost(pen: Pen, line: [Point]) {
   for point in line { dot(pen, point, 1.4, "#f0faff") }
 }
 
-pub fn paint_tag(pen: Pen, mark: Mark, number: Int) {
+// A press goes by this order, with the chosen mark's tag on top, so nothing else paints a tag.
+pub fn paint_tags(pen: Pen, marks: [Mark], chosen: Size?) {
+  for index, mark in marks { paint_tag(pen, mark, index + 1) }
+  if chosen is some(index) {
+    paint_tag(pen, marks[index], index + 1)
+    paint_handles(pen, marks[index])
+  }
+}
+
+fn paint_tag(pen: Pen, mark: Mark, number: Int) {
   at = tag_of(mark)
   (face, ink) = if mark.is_tie() { (red, "white") } else { (ice, "#12304a") }
-  dot(pen, at, tag_radius + 1.0, if mark.is_tie() { dark_red } else { "#5fa9dc" })
+  dot(pen, at, rim_radius, if mark.is_tie() { dark_red } else { "#5fa9dc" })
   dot(pen, at, tag_radius, face)
   pen.font = "bold 12px system-ui, sans-serif"
   pen.text_align = :center
@@ -96,8 +103,8 @@ pub fn paint_tag(pen: Pen, mark: Mark, number: Int) {
 }
 
 // Shows the three places where the chosen mark can be dragged.
-pub fn paint_handles(pen: Pen, mark: Mark) {
-  dot(pen, tag_of(mark), tag_radius + 2.0, "transparent")
+fn paint_handles(pen: Pen, mark: Mark) {
+  dot(pen, tag_of(mark), ring_radius - 1.25, "transparent")
   stroke(pen, "white", 2.5)
   for bead in mark.stretch.ends() {
     dot(pen, limp.points[bead], 7.0, "white")

@@ -77,7 +77,7 @@ fn paint_loop(pen: Pen, tying: Tying) {
     marks.paint_thread(pen, [limp.points[grip.from], limp.points[grip.to]])
   }
 
-  if tying.chosen is some(index) { marks.paint_handles(pen, tying.plan.marks[index]) }
+  marks.paint_tags(pen, tying.plan.marks, tying.chosen)
   if tying.cursor is some(bead) { marks.paint_cursor(pen, limp.points[bead]) }
 }
 

@@ -1,6 +1,6 @@
 // A gesture on the loop that hasn't ended yet. It leaves the plan alone until it does, so one
 // that's interrupted is simply forgotten.
-import ./lie { tag_of }
+import ./lie { rim_radius, ring_radius, tag_of }
 import ./limp
 import ./outline { Point, depth_of }
 import ./plan { Kind, Mark, Plan, longest_chill, mark_on }
@@ -84,12 +84,18 @@ pub fn grip_on_mark(point: Point, plan: Plan, chosen: Size?) -> Grip? {
     return Grip { hold: :end(index), from: other, to: held }
   }
 
-  distances = plan.marks.map(mark => (tag_of(mark) - point).length())
-  nearest = try distances.min()
-  if nearest > finger_radius { return none }
-  hold = Hold.tag(try distances.find(nearest))
+  hold = Hold.tag(try tag_at(point, plan, chosen))
   bead = bead_for(point, hold, plan)
   Grip { hold, from: bead, to: bead }
+}
+
+// The tag that shows at this point, or else the topmost of those that it just misses.
+fn tag_at(point: Point, plan: Plan, chosen: Size?) -> Size? {
+  distances = plan.marks.map(mark => (tag_of(mark) - point).length())
+  shown = distances.find_last_where(distance => distance <= rim_radius)
+  reach = if shown is none { finger_radius } else { ring_radius }
+  if chosen is some(index) and distances[index] <= reach { return index }
+  if shown is none { distances.find_last_where(distance => distance <= reach) } else { shown }
 }
 
 // The end that's at this point, and then the other one.

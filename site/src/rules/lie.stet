@@ -6,6 +6,10 @@ import ./ring { Stretch, bead_count }
 
 pub const tag_radius = 9.5
 
+// How far a tag reaches with its rim, and the chosen one with its ring.
+pub const rim_radius = tag_radius + 1.0
+pub const ring_radius = tag_radius + 3.25
+
 // How far a limp thread droops into the bubble. Even a tight one does, or it would hide in the rim.
 table droop(pull: Pull) -> F64 {
   :slack => 30.0
