@@ -1,5 +1,5 @@
-import test_tabs { TestColor, becomes_true, css, open_tab, wait }
-import ./helpers { drag_beads, ice, knots, likeness, open_stall, tie_mine, paint_of }
+import test_tabs { BrowserTab, TestColor, becomes_true, css, open_tab, wait }
+import ./helpers { drag_beads, ice, knots, likeness, open_stall, open_still, tie_mine, paint_of }
 import ./picture { Picture }
 
 with test_tabs
@@ -92,4 +92,24 @@ test "a picture that's saved as soon as it's offered shows the finished piece on
   for y in 250..1400 by 2 {
     for x in 0..1400 by 2 { expect not is_thread_red(picture.color_at(x, y)) }
   }
+}
+
+// The byline and the likeness of the piece that a link blows.
+fn follow(tab: BrowserTab, marks: [Str], animal: Str = "horse") -> List<Text> {
+  tab.visit("/?animal={animal}&threads={marks.join("-")}")
+  wait(400ms)
+  tab.texts(css(".byline")) + likeness(tab)
+}
+
+const masters_horse = "tight.36.11-snug.118.13-tight.12.10-snug.47.11-snug.63.27-slack.68.12"
+  + "-slack.103.14-chill.67.7-chill.114.2"
+
+test "a link to the master's horse bears his name, unless a mark is changed" {
+  tab = open_still()
+  var marks = masters_horse.split('-').list()
+  expect follow(tab, marks) == ["The old master's piece", "81%"]
+  expect tab.count(css(".shelf .candy")) == 0
+  expect follow(tab, marks.reversed()) == ["The old master's piece", "81%"]
+  marks[0] = "snug.36.11"
+  expect follow(tab, marks) == ["A friend's piece", "79%"]
 }
