@@ -1,6 +1,9 @@
+import random
 import test_tabs { BrowserTab, TestColor, becomes_true, css, open_tab, wait }
 import ./helpers { drag_beads, ice, knots, likeness, open_stall, open_still, tie_mine, paint_of }
 import ./picture { Picture }
+import ./rules/animal { Animal }
+import ./rules/recipe
 
 with test_tabs
 
@@ -112,4 +115,32 @@ test "a link to the master's horse bears his name, unless a mark is changed" {
   expect follow(tab, marks.reversed()) == ["The old master's piece", "81%"]
   marks[0] = "snug.36.11"
   expect follow(tab, marks) == ["A friend's piece", "79%"]
+}
+
+test "a link is the master's just when it has his marks for that animal, in any order" {
+  set_time_limit(3m)
+  animal = each(Animal.all)
+  tab = open_still()
+  written = recipe.write(recipe.masters(animal))
+  var marks = written.split('-').list(), chance = random.new(Int(animal))
+  chance.shuffle(edit marks)
+  expect follow(tab, marks, animal: animal.name)[0] == "The old master's piece"
+  expect follow(tab, marks[1..], animal: animal.name)[0] == "A friend's piece"
+
+  // The horse and the giraffe have enough threads for anyone's marks.
+  other = if animal == :horse { "giraffe" } else { "horse" }
+  expect follow(tab, marks, animal: other)[0] == "A friend's piece"
+}
+
+test "starting from a link to the master's piece still makes that the last link" {
+  tab = open_still()
+  for marks in ["snug.25.10", masters_horse] {
+    _ = follow(tab, [marks])
+    tab.click("Start from these threads")
+  }
+
+  tab.click("Start over")
+  drag_beads(tab, 25, 35)
+  tab.click("Blow")
+  expect tab.texts(css(".byline")) == ["Your piece"]
 }
