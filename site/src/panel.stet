@@ -37,7 +37,7 @@ pub view Panel() {
     if breath.show is some(show) and show.piece is some(piece) {
       <Verdict
         piece={piece}
-        byline={breath.maker.byline}
+        byline={breath.maker.byline_for(piece.plan)}
         is_borrowed={breath.is_from_loop and breath.maker != :player}
       />
       <Sharing show={show}/>

@@ -10,6 +10,12 @@ pub table Maker | byline: Str {
   friend        | "A friend's piece"
 }
 
+// The master's marks are his, even if a friend sent them.
+pub fn Maker.byline_for(self, plan: Plan) -> Str {
+  is_masters = self == :friend and plan.is_like(recipe.masters(plan.animal))
+  if is_masters { Maker.master.byline } else { @byline }
+}
+
 // `plan` is on the loop, `aside` is the player's earlier threads, and `friends` is what was last
 // taken from a link. Where there's no such thing, that plan is bare.
 pub type Work { pub readonly plan: Plan, pub readonly aside: Plan, pub readonly friends: Plan }
