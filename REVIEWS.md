@@ -1,5 +1,7 @@
 # Reviews
 
+Three of the bugs below are still open: 1 and 3 of the first review, and 4 of the second. The rest are fixed, and so is the swipe that tied a thread.
+
 ## 2027-01-09, of d3a43a5
 
 Three small bugs. I saw no panic, no wrong score, and no break of SPEC.md or of a proved rule.
