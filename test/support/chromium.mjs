@@ -56,7 +56,7 @@ function luminances(boxes, density) {
   });
 }
 
-async function openTab(command, scheme) {
+async function openTab(command, url, scheme) {
   const { browserContextId } = await command("Target.createBrowserContext");
   const { targetId } = await command("Target.createTarget", { url: "about:blank", browserContextId });
   const { sessionId } = await command("Target.attachToTarget", { targetId, flatten: true });
@@ -98,13 +98,15 @@ async function openTab(command, scheme) {
   // Gives each box's pixels in the last screenshot, as pairs of a luminance and how many have it.
   const look = boxes => run(luminances, boxes, density);
 
-  await send("Page.navigate", { url: `${process.env.URL}/` });
+  await send("Page.navigate", { url });
   return { run, click, screenshot, look };
 }
 
 // Calls `check` with a fresh tab in a light contrast theme, and then in a dark one.
 export async function inEachTheme(check) {
-  const server = http.createServer(serve).listen(process.env.PORT, "127.0.0.1");
+  const server = http.createServer(serve).listen(0, "127.0.0.1");
+  await once(server, "listening");
+  const url = `http://127.0.0.1:${server.address().port}/`;
   const profile = fs.mkdtempSync(path.join(os.tmpdir(), "contrast-"));
   const flags = ["--headless", "--remote-debugging-pipe", `--user-data-dir=${profile}`];
 
@@ -119,7 +121,8 @@ export async function inEachTheme(check) {
   const stopped = closed.then(() => Promise.reject(Error("Chromium stopped, or took too long")));
   try {
     for (const scheme of ["light", "dark"]) {
-      await Promise.race([openTab(command, scheme).then(tab => check(tab, scheme)), stopped]);
+      const checked = openTab(command, url, scheme).then(tab => check(tab, scheme));
+      await Promise.race([checked, stopped]);
     }
   } finally {
     chromium.kill();
