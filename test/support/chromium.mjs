@@ -113,9 +113,12 @@ export async function inEachTheme(check) {
   // Chromium won't start its sandbox as root.
   if (process.getuid() === 0) flags.push("--no-sandbox");
   const chromium = spawn(process.env.CHROME_PATH ?? process.env.CHROME ?? "chromium", flags, {
-    stdio: ["ignore", "ignore", "ignore", "pipe", "pipe"],
+    stdio: ["ignore", "ignore", "pipe", "pipe", "pipe"],
     timeout: 240_000,
   });
+
+  // Its helpers share this pipe, so it closes only when none is left to write to the profile.
+  chromium.stderr.resume();
   const closed = once(chromium, "close");
   const command = connect(chromium);
   const stopped = closed.then(() => Promise.reject(Error("Chromium stopped, or took too long")));
@@ -128,6 +131,6 @@ export async function inEachTheme(check) {
     chromium.kill();
     await closed;
     server.close();
-    fs.rmSync(profile, { recursive: true, force: true, maxRetries: 10 });
+    fs.rmSync(profile, { recursive: true });
   }
 }
