@@ -1,6 +1,6 @@
 import test_tabs { css, wait }
 import vectors { vec2 }
-import ./helpers { open_stall, paint_at }
+import ./helpers { open_stall, open_still, paint_at }
 import ./rules/limp
 
 with test_tabs
@@ -20,8 +20,7 @@ test "choosing the swan paints its wing where the horse has nothing" {
 }
 
 test "the page fits a small phone, and a short window keeps the main button in sight" {
-  tab = open_stall()
-  tab.set_reduced_motion(true)
+  tab = open_still()
   tab.click("Watch the master")
   tab.resize(1280, 580)
   button = tab.bounding_box("Back to my threads")
@@ -34,8 +33,7 @@ test "the page fits a small phone, and a short window keeps the main button in s
 
 test "clicking about at random breaks nothing" {
   set_time_limit(2m)
-  tab = open_stall()
-  tab.set_reduced_motion(true)
+  tab = open_still()
   tab.click("Watch the master")
   tab.click("Start from these threads")
   tab.run_random_steps(60)
@@ -43,8 +41,7 @@ test "clicking about at random breaks nothing" {
 
 // The page after some steps, which start from two threads and two cooled stretches.
 fn screen_after(steps: [Text], is_last_double: Bool) -> Text {
-  tab = open_stall(browser: "{steps.join(", ")} {is_last_double}")
-  tab.set_reduced_motion(true)
+  tab = open_still(browser: "{steps.join(", ")} {is_last_double}")
   tab.store(
     :local,
     "sugar-horse",

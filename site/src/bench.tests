@@ -1,6 +1,6 @@
 import test_tabs { BrowserTab, css, wait }
 import ./helpers {
-  borrow_masters, drag_beads, knots, listed, make_first_thread_snug, open_stall, pulls, swap_button,
+  borrow_masters, drag_beads, knots, listed, make_first_thread_snug, open_still, pulls, swap_button,
   tie_mine,
 }
 
@@ -20,8 +20,7 @@ fn has_masters(tab: BrowserTab, first_pull: Text = "Tight") -> Bool {
 
 // The master's marks are on the loop, and mine were there before.
 fn open_borrowed() -> BrowserTab {
-  tab = open_stall()
-  tab.set_reduced_motion(true)
+  tab = open_still()
   tie_mine(tab)
   borrow_masters(tab)
   tab
@@ -89,8 +88,7 @@ test "one undo takes back a borrowing and what it dropped, and one redo does it 
 }
 
 test "undoing a borrowing from a link puts back which marks are borrowed" {
-  tab = open_stall()
-  tab.set_reduced_motion(true)
+  tab = open_still()
   for threads in ["snug.25.10", "snug.55.10"] {
     tab.visit("/?animal=horse&threads={threads}")
     tab.click("Start from these threads")
@@ -120,8 +118,7 @@ test "each animal has its own threads aside" {
 }
 
 test "starting from my best piece sets the loop's threads aside too" {
-  tab = open_stall()
-  tab.set_reduced_motion(true)
+  tab = open_still()
   tie_mine(tab)
   for button in ["Blow", "Back to my threads", "Start over"] { tab.click(button) }
   drag_beads(tab, 25, 35)

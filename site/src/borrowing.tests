@@ -3,7 +3,7 @@
 import json { Json }
 import random
 import test_tabs { BrowserTab, css, wait }
-import ./helpers { drag_beads, likeness, listed, open_stall, swap_button }
+import ./helpers { drag_beads, horse_label, likeness, listed, open_still, swap_button }
 import ./rules/recipe
 
 with test_tabs
@@ -72,18 +72,13 @@ fn press_start(tab: BrowserTab, edit game: Game, marks: Marks, is_from_link: Boo
   if agrees or not must_ask { game.go_to(next) } else { tab.click("Back to my threads") }
 }
 
-// The likeness of the horse on the shelf, such as "56%".
-fn shelved(tab: BrowserTab) -> Text? {
-  try tab.name_of(css(".shelf button:first-child")).strip_prefix("Horse, best ")
-}
-
 fn blow_loop(tab: BrowserTab, model: Model) {
-  before = shelved(tab)
+  before = horse_label(tab)
   tab.click("Blow")
 
-  // These all have two digits, so they compare as text.
-  best = max(before else "", likeness(tab)[0])
-  expect shelved(tab) == if model.byline() == "Your piece" { some(best) } else { before }
+  // Every likeness here has two digits, so the labels compare as text.
+  best = max(before, "Horse, best {likeness(tab)[0]}")
+  expect horse_label(tab) == if model.byline() == "Your piece" { best } else { before }
   expect tab.texts(css(".byline")) == [model.byline()]
   tab.click("Back to my threads")
 }
@@ -159,8 +154,7 @@ test "whatever has been borrowed, only the player's own marks bear their name or
     :tie, :cut, :master, :link, :link, :link, :swap, :undo, :undo, :redo, :reload,
   ]
   chance.shuffle(edit steps)
-  tab = open_stall()
-  tab.set_reduced_motion(true)
+  tab = open_still()
   for step in [Step.tie] + steps {
     play(tab, edit game, step, edit chance)
     blow_loop(tab, game.now)
@@ -173,8 +167,7 @@ test "whatever is borrowed, swapped or undone, the page keeps the threads that t
   often: List<Step> = [:tie, :tie, :split, :master, :link, :link, :swap, :undo]
   var steps = Step.all[..] + Step.all + often + often + often
   chance.shuffle(edit steps)
-  tab = open_stall()
-  tab.set_reduced_motion(true)
+  tab = open_still()
   for step in steps {
     play(tab, edit game, step, edit chance)
     expect saved_loop(tab) == game.now.on_loop and listed(tab).size == game.now.on_loop.size

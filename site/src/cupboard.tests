@@ -1,6 +1,8 @@
 import random
 import test_tabs { BrowserTab, css, wait }
-import ./helpers { borrow_masters, drag_beads, knots, listed, open_stall, point_to, swap_button }
+import ./helpers {
+  borrow_masters, drag_beads, knots, listed, open_stall, open_still, point_to, swap_button,
+}
 import ./rules/limp
 import ./rules/animal { Animal }
 
@@ -52,8 +54,7 @@ test "only a change to a mark changes any saved threads, whatever was saved and 
   set_time_limit(2m)
   var chance = random.new(each(0..3)), looks = Look.all[..] + Look.all
   chance.shuffle(edit looks)
-  tab = open_stall()
-  tab.set_reduced_motion(true)
+  tab = open_still()
   for how in looks {
     drafts = Animal.all
       .map(animal => {
@@ -109,8 +110,7 @@ test "whichever of three tabs changes the marks, they all show what's saved" {
   set_time_limit(2m)
   var chance = random.new(each(0..2)), edits = Edit.all[..] + Edit.all + [:tie, :tie, :tie]
   chance.shuffle(edit edits)
-  tabs = [open_stall(), open_stall(), open_stall()]
-  for tab in tabs { tab.set_reduced_motion(true) }
+  tabs = [open_still(), open_still(), open_still()]
   for how in edits {
     make(tabs[chance.below(3)], how, chance.below(110))
     expect tabs.all(tab => listed(tab) == listed(tabs[0]))
@@ -122,8 +122,7 @@ test "whichever of three tabs changes the marks, they all show what's saved" {
 
 test "no change in a tab that slept replaces threads that it hasn't shown" {
   set_time_limit(2m)
-  tab = open_stall()
-  tab.set_reduced_motion(true)
+  tab = open_still()
   tab.store(:local, "sugar-horse", `{"asides":{"horse":"snug.5.10"}}`)
   for start in [55, 85] { drag_beads(tab, start, start + 10) }
   tab.click("Undo")
@@ -135,8 +134,7 @@ test "no change in a tab that slept replaces threads that it hasn't shown" {
 
 test "no change in a tab that slept replaces threads that were set aside meanwhile" {
   set_time_limit(2m)
-  tab = open_stall()
-  tab.set_reduced_motion(true)
+  tab = open_still()
   tab.store(:local, "sugar-horse", `{"asides":{"horse":"snug.5.10"}}`)
   for start in [55, 85] { drag_beads(tab, start, start + 10) }
   tab.click("Undo")
@@ -149,8 +147,7 @@ test "no change in a tab that slept replaces threads that were set aside meanwhi
 }
 
 test "a yes doesn't drop threads that another tab set aside while the question was open" {
-  (first, second) = (open_stall(), open_stall())
-  first.set_reduced_motion(true)
+  (first, second) = (open_still(), open_stall())
   drag_beads(first, 25, 35)
   borrow_masters(first)
   first.click("Start over")

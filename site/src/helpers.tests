@@ -21,8 +21,8 @@ pub fn open_stall(address: Str = "/", browser: Str = "tab") -> BrowserTab {
 }
 
 // Pieces are ready at once in this tab.
-pub fn open_still() -> BrowserTab {
-  tab = open_stall()
+pub fn open_still(browser: Str = "tab") -> BrowserTab {
+  tab = open_stall(browser: browser)
   tab.set_reduced_motion(true)
   tab
 }
@@ -166,3 +166,19 @@ pub fn ask_for_tip(tab: BrowserTab) -> Text {
   tab.click("Ask for a tip")
   hear_out(tab)
 }
+
+// The part of the link that was just copied that comes after its question mark.
+pub fn copied_query(tab: BrowserTab) -> Text {
+  (_, query) = tab.copied()?.cut('?') else panic("nothing was copied")
+  query else ""
+}
+
+// Opens that link in a friend's browser, and waits for the verdict.
+pub fn open_copied_link(tab: BrowserTab) -> BrowserTab {
+  friend = open_stall(address: "/?{copied_query(tab)}", browser: "friend")
+  wait(3s)
+  friend
+}
+
+// What the shelf calls the horse, such as "Horse, best 56%". With no piece it's just "Horse".
+pub fn horse_label(tab: BrowserTab) -> Text { tab.name_of(css(".shelf button:first-child")) }

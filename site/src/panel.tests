@@ -1,5 +1,5 @@
 import test_tabs { css }
-import ./helpers { blow, drag_beads, knots, likeness, listed, open_stall, supplies }
+import ./helpers { blow, drag_beads, knots, likeness, open_stall, open_still, supplies }
 
 with test_tabs
 
@@ -15,8 +15,7 @@ test "watching the master changes neither the player's threads nor the shelf" {
 }
 
 test "the master's threads can be borrowed, and undo gives the player's own back" {
-  tab = open_stall()
-  tab.set_reduced_motion(true)
+  tab = open_still()
   drag_beads(tab, 25, 35)
   tab.click("Watch the master")
   tab.click("Start from these threads")
@@ -26,8 +25,7 @@ test "the master's threads can be borrowed, and undo gives the player's own back
 }
 
 test "the best piece can be blown again after its threads are gone" {
-  tab = open_stall()
-  tab.set_reduced_motion(true)
+  tab = open_still()
   drag_beads(tab, 63, 86)
   tab.click("Blow")
   score = likeness(tab)
@@ -40,8 +38,7 @@ test "the best piece can be blown again after its threads are gone" {
 }
 
 test "a double click on Blow leaves the verdict showing, for someone who asks for less motion" {
-  tab = open_stall()
-  tab.set_reduced_motion(true)
+  tab = open_still()
   tab.double_click("Blow")
   expect likeness(tab) == ["47%"]
 }

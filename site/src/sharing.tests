@@ -1,6 +1,9 @@
 import random
-import test_tabs { BrowserTab, TestColor, becomes_true, css, open_tab, wait }
-import ./helpers { drag_beads, ice, knots, likeness, open_stall, open_still, tie_mine, paint_of }
+import test_tabs { BrowserTab, TestColor, becomes_true, css, wait }
+import ./helpers {
+  copied_query, drag_beads, ice, knots, likeness, open_copied_link, open_stall, open_still,
+  paint_of, tie_mine,
+}
 import ./picture { Picture }
 import ./rules/animal { Animal }
 import ./rules/recipe
@@ -8,35 +11,29 @@ import ./rules/recipe
 with test_tabs
 
 test "a copied link blows the same piece for a friend, and leaves their shelf alone" {
-  tab = open_stall()
-  tab.set_reduced_motion(true)
+  tab = open_still()
   tab.click("Swan")
   drag_beads(tab, 68, 90, animal: :swan)
   tab.click(ice)
   drag_beads(tab, 72, 76, animal: :swan)
   tab.click("Blow")
   tab.click("Copy link")
-  (_, query) = tab.copied()?.cut('?') else panic("nothing was copied")
-  expect query == "animal=swan&threads=snug.68.22-chill.72.4"
+  expect copied_query(tab) == "animal=swan&threads=snug.68.22-chill.72.4"
 
-  friend = open_stall(address: "/?{query else ""}", browser: "friend")
-  wait(3s)
+  friend = open_copied_link(tab)
   expect likeness(friend) == likeness(tab) and friend.is_visible("A friend's piece")
   expect friend.count(css(".shelf .candy")) == 0
 }
 
 test "a copied link blows the piece that's shown, and not the threads on the loop" {
-  tab = open_stall()
-  tab.set_reduced_motion(true)
+  tab = open_still()
   tab.click("Blow")
   tab.click("Back to my threads")
   tie_mine(tab)
   (button, expected) = each(("Watch the master", "81%"), ("My best, 47%", "47%"))
   tab.click(button)
   tab.click("Copy link")
-  (_, query) = tab.copied()?.cut('?') else panic("nothing was copied")
-  friend = open_stall(address: "/?{query else ""}", browser: "friend")
-  wait(3s)
+  friend = open_copied_link(tab)
   expect likeness(friend) == [expected]
 }
 

@@ -1,12 +1,10 @@
-import test_tabs { BrowserTab, css, wait }
+import test_tabs { css, wait }
 import ./helpers {
-  blow, borrow_masters, drag_beads, knots, likeness, listed, make_first_thread_snug, open_stall,
-  stage, swap_button, tie_mine,
+  blow, borrow_masters, drag_beads, horse_label, knots, likeness, listed, make_first_thread_snug,
+  open_stall, open_still, stage, swap_button, tie_mine,
 }
 
 with test_tabs
-
-fn horse_label(tab: BrowserTab) -> Text { tab.name_of(css(".shelf button:first-child")) }
 
 test "each animal keeps its own threads, through a reload too" {
   tab = open_stall()
@@ -33,8 +31,7 @@ test "a redo is kept too" {
 }
 
 test "the shelf shows the best piece, and a worse one doesn't replace it" {
-  tab = open_stall()
-  tab.set_reduced_motion(true)
+  tab = open_still()
   expect horse_label(tab) == "Horse" and tab.count(css(".shelf .candy")) == 0
   for (from, to) in [(0, 11), (11, 22), (36, 47), (47, 58), (63, 86), (104, 116)] {
     drag_beads(tab, from, to)
@@ -52,8 +49,7 @@ test "the shelf shows the best piece, and a worse one doesn't replace it" {
 }
 
 test "a better piece takes the place of the one on the shelf" {
-  tab = open_stall()
-  tab.set_reduced_motion(true)
+  tab = open_still()
   tab.click("Blow")
   expect horse_label(tab) == "Horse, best 47%"
   tab.click("Back to my threads")
@@ -65,8 +61,7 @@ test "a better piece takes the place of the one on the shelf" {
 const makes_it_yours = "Borrowed pieces stay off the shelf. Changing a mark makes it yours."
 
 test "the master's marks blow his piece, which stays off the shelf until a mark is changed" {
-  tab = open_stall()
-  tab.set_reduced_motion(true)
+  tab = open_still()
   tie_mine(tab)
   for button in ["Blow", "Back to my threads"] { tab.click(button) }
   borrow_masters(tab)
@@ -84,8 +79,7 @@ test "the master's marks blow his piece, which stays off the shelf until a mark 
 }
 
 test "a friend's marks are still theirs after a reload, and aren't set aside in place of mine" {
-  tab = open_stall()
-  tab.set_reduced_motion(true)
+  tab = open_still()
   tie_mine(tab)
   mine = listed(tab)
   tab.visit(
@@ -106,8 +100,7 @@ test "a friend's marks are still theirs after a reload, and aren't set aside in 
 }
 
 test "a friend's piece stays theirs, though another tab takes a new link while it's blown" {
-  (first, second) = (open_stall(), open_stall())
-  second.set_reduced_motion(true)
+  (first, second) = (open_stall(), open_still())
   second.visit("/?animal=horse&threads=snug.25.10")
   second.click("Start from these threads")
 
@@ -123,8 +116,7 @@ test "a friend's piece stays theirs, though another tab takes a new link while i
 }
 
 test "a tab that slept through a borrowing doesn't shelve those marks" {
-  tab = open_stall()
-  tab.set_reduced_motion(true)
+  tab = open_still()
   drag_beads(tab, 25, 35)
   newer = `{"drafts":{"horse":"snug.25.10"},"friends":{"horse":"snug.25.10"}}`
   tab.store(:local, "sugar-horse", newer, is_heard: false)

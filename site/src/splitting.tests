@@ -1,9 +1,8 @@
 import test_tabs { BrowserTab, css, wait }
 import ./helpers {
-  ask_for_tip, chosen, drag_beads, ends, ice, knots, likeness, listed, open_stall, open_still,
+  ask_for_tip, chosen, drag_beads, ends, ice, knots, likeness, listed, open_copied_link, open_still,
   open_with, pulls, said, saved, stage, supplies, swap_button,
 }
-import ./rules/animal { Animal }
 import ./rules/recipe
 
 with test_tabs
@@ -63,9 +62,7 @@ test "a goldfish's tail splits across bead 0, and its link blows the same" {
   split(tab, 1)
   expect ends(tab, animal: :goldfish) == ["110 to 3", "3 to 16"]
   for button in ["Blow", "Copy link"] { tab.click(button) }
-  (_, query) = tab.copied()?.cut('?') else panic("nothing was copied")
-  friend = open_stall(address: "/?{query else ""}", browser: "friend")
-  wait(3s)
+  friend = open_copied_link(tab)
   expect likeness(tab) == ["68%"] and likeness(friend) == ["68%"]
 }
 

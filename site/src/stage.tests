@@ -1,7 +1,7 @@
-import test_tabs { BrowserTab, open_blank_tab, wait }
+import test_tabs { BrowserTab }
 import ./helpers {
-  caption, drag, drag_beads, ice, knots, listed, open_stall, paint_at, pixel_of, point_to, stage,
-  supplies,
+  caption, drag, drag_beads, ice, knots, listed, open_stall, open_touch_screen, paint_at, pixel_of,
+  stage, supplies,
 }
 import ./rules/helpers as marks { tie }
 import ./rules/lie { tag_of }
@@ -122,15 +122,6 @@ test "a shaky tap on a tag chooses its thread without moving it" {
   expect knots(tab) == []
 }
 
-fn open_on_phone() -> BrowserTab {
-  tab = open_blank_tab()
-  tab.add_touch_screen()
-  tab.resize(390, 800)
-  tab.visit("/")
-  wait(100ms)
-  tab
-}
-
 fn touch(tab: BrowserTab, from: Int, to: Int, finger: Int = 1) {
   (start, end) = (pixel_of(tab, limp.points[from]), pixel_of(tab, limp.points[to]))
   tab.finger_down(stage, start.x, start.y, finger: finger)
@@ -138,7 +129,7 @@ fn touch(tab: BrowserTab, from: Int, to: Int, finger: Int = 1) {
 }
 
 test "a touch that's interrupted ties nothing, and the next one works" {
-  tab = open_on_phone()
+  tab = open_touch_screen(390, 800)
   touch(tab, 36, 47)
   tab.cancel_touch()
   expect supplies(tab)[0] == "7 of 7 left" and paint_at(tab, limp.points[36]) == :amber
@@ -148,7 +139,7 @@ test "a touch that's interrupted ties nothing, and the next one works" {
 }
 
 test "a second finger doesn't take over the thread" {
-  tab = open_on_phone()
+  tab = open_touch_screen(390, 800)
   touch(tab, 36, 47)
   touch(tab, 80, 100, finger: 2)
   tab.finger_up(finger: 2)

@@ -1,8 +1,8 @@
 import test_tabs { BrowserTab, becomes_true, css, wait }
 import vectors { vec2 }
 import ./helpers {
-  Paint, blow, borrow_masters, caption, drag_beads, likeness, listed, open_stall, paint_at,
-  paint_of, stage, tie_mine,
+  Paint, blow, borrow_masters, caption, drag_beads, likeness, listed, open_stall, open_still,
+  paint_at, paint_of, stage, tie_mine,
 }
 import ./rules/animal { Animal }
 import ./rules/camera { Camera }
@@ -43,8 +43,7 @@ fn drawn(tab: BrowserTab, class: Str) -> List<Point> {
 }
 
 test "the comparison draws the ball over the horse, at one scale and with one center" {
-  tab = open_stall()
-  tab.set_reduced_motion(true)
+  tab = open_still()
   tab.click("Blow")
   (ball, horse) = (drawn(tab, "spilled"), drawn(tab, "unfilled"))
   expect drawn(tab, "shared") == ball
@@ -63,8 +62,7 @@ fn dashes_over_back(tab: BrowserTab) -> Int {
 }
 
 test "the last try is drawn in dashes where it was blown" {
-  tab = open_stall()
-  tab.set_reduced_motion(true)
+  tab = open_still()
   expect dashes_over_back(tab) == 0
   tab.click("Blow")
   tab.click("Back to my threads")
@@ -155,8 +153,7 @@ test "a plain try at every limb makes a fair horse" {
 }
 
 test "the size and shape of the window don't change the verdict" {
-  tab = open_stall()
-  tab.set_reduced_motion(true)
+  tab = open_still()
   tab.click("Watch the master")
   verdict = tab.texts(css(".verdict li"))
   tab.click("Back to my threads")
@@ -188,8 +185,7 @@ test "the last try stays as a guide, but only for that animal" {
 }
 
 test "a borrowed piece leaves its dashes too, and doesn't offer the threads that are on the loop" {
-  tab = open_stall()
-  tab.set_reduced_motion(true)
+  tab = open_still()
   borrow_masters(tab)
   tab.click("Blow")
   expect likeness(tab) == ["81%"] and not tab.is_visible("Start from these threads")
@@ -207,15 +203,13 @@ test "choosing another animal during a breath drops the piece" {
 }
 
 test "someone who asks for less motion gets the finished piece at once" {
-  tab = open_stall()
-  tab.set_reduced_motion(true)
+  tab = open_still()
   tab.click("Blow")
   expect likeness(tab) == ["47%"]
 }
 
 test "a won star is solid and an unwon one is hollow, in the verdict and on the shelf" {
-  tab = open_stall()
-  tab.set_reduced_motion(true)
+  tab = open_still()
   tab.click("Blow")
   expect likeness(tab) == ["47%"] and tab.texts(css(".stars")) == List.filled(7, Text("☆☆☆"))
   tab.click("Back to my threads")
