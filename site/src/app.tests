@@ -2,6 +2,7 @@ import test_tabs { css, wait }
 import vectors { vec2 }
 import ./helpers { open_stall, open_still, paint_at }
 import ./rules/limp
+import ./save_helpers { put_on_loop }
 
 with test_tabs
 
@@ -42,11 +43,7 @@ test "clicking about at random breaks nothing" {
 // The page after some steps, which start from two threads and two cooled stretches.
 fn screen_after(steps: [Text], is_last_double: Bool) -> Text {
   tab = open_still(browser: "{steps.join(", ")} {is_last_double}")
-  tab.store(
-    :local,
-    "sugar-horse",
-    `{"drafts":{"horse":"snug.25.10-snug.55.10-chill.5.4-chill.85.4"}}`,
-  )
+  put_on_loop(tab, "snug.25.10-snug.55.10-chill.5.4-chill.85.4")
   for step in steps[..steps.size - 1] {
     wait(1s)
     tab.click(step)

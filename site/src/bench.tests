@@ -3,6 +3,7 @@ import ./helpers {
   borrow_masters, drag_beads, knots, listed, make_first_thread_snug, open_still, pulls, swap_button,
   tie_mine,
 }
+import ./save_helpers { saved }
 
 with test_tabs
 
@@ -52,11 +53,11 @@ test "a swap keeps the master's marks once I've changed one, and so does undoing
 test "the page asks before it drops what's aside, and a no changes nothing" {
   tab = open_borrowed()
   make_first_thread_snug(tab)
-  saved = tab.stored(:local, "sugar-horse")
+  before = saved(tab)
   borrow_masters(tab)
   expect tab.is_visible(question)
   if each(true, false) { tab.click("Keep them") } else { tab.press("escape") }
-  expect not tab.is_visible(question) and tab.stored(:local, "sugar-horse") == saved
+  expect not tab.is_visible(question) and saved(tab) == before
   tab.click("Back to my threads")
   expect has_masters(tab, first_pull: "Snug")
   tab.click(swap_button)

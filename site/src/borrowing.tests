@@ -1,10 +1,10 @@
 // Plays at random, and compares the page with a slow model of README.md's rules for borrowing. The
 // model knows a set of marks only as the sorted parts of its recipe.
-import json { Json }
 import random
 import test_tabs { BrowserTab, css, wait }
 import ./helpers { drag_beads, horse_label, likeness, listed, open_still, swap_button }
 import ./rules/recipe
+import ./save_helpers { saved_threads }
 
 with test_tabs
 
@@ -51,13 +51,7 @@ fn Game.go_to(edit self, next: Model) {
   @future.clear()
 }
 
-data Saved { drafts: Map<Text, Text> = Map() }
-Saved is Json
-
-fn saved_loop(tab: BrowserTab) -> Marks {
-  saved = json.decode<Saved>(tab.stored(:local, "sugar-horse") else "\{}")
-  marks_in(saved.drafts.get("horse") else "")
-}
+fn saved_loop(tab: BrowserTab) -> Marks { marks_in(saved_threads(tab, :horse)) }
 
 fn press_start(tab: BrowserTab, edit game: Game, marks: Marks, is_from_link: Bool, agrees: Bool) {
   next = game.now.after_taking(marks, is_from_link)

@@ -5,29 +5,24 @@ import ./helpers {
 }
 import ./rules/limp
 import ./rules/animal { Animal }
+import ./save_helpers { Saved, has_drafts, only, store, store_text }
 
 with test_tabs
 
-fn saved_with(drafts: Str) -> Text { "\{\"drafts\":\{{drafts}}}" }
-
-fn has_saved(tab: BrowserTab, drafts: Str) -> Bool {
-  (tab.stored(:local, "sugar-horse") else "").contains("\"drafts\":\{{drafts}}")
-}
-
 test "choosing an animal shows the threads that were saved while this tab slept, and keeps them" {
   tab = open_stall()
-  drafts = `"swan":"snug.25.10"`
-  tab.store(:local, "sugar-horse", saved_with(drafts), is_heard: false)
+  drafts = only(:swan, "snug.25.10")
+  store(tab, Saved { drafts }, is_heard: false)
   tab.click("Swan")
-  expect has_saved(tab, drafts) and listed(tab) == ["Limb 6 o'clock"]
+  expect has_drafts(tab, drafts) and listed(tab) == ["Limb 6 o'clock"]
 }
 
 test "choosing an animal keeps saved threads that this version can't read" {
   tab = open_stall()
-  drafts = `"swan":"springy.25.10"`
-  tab.store(:local, "sugar-horse", saved_with(drafts))
+  drafts = only(:swan, "springy.25.10")
+  store(tab, Saved { drafts })
   tab.click("Swan")
-  expect has_saved(tab, drafts) and listed(tab) == []
+  expect has_drafts(tab, drafts) and listed(tab) == []
 }
 
 // Everything that a player can do without changing a mark.
@@ -56,14 +51,13 @@ test "only a change to a mark changes any saved threads, whatever was saved and 
   chance.shuffle(edit looks)
   tab = open_still()
   for how in looks {
-    drafts = Animal.all
-      .map(animal => {
-        "\"{animal.name}\":\"{["snug", "springy"][chance.below(2)]}.{chance.below(60)}.10\""
-      })
-      .join(",")
-    tab.store(:local, "sugar-horse", saved_with(drafts), is_heard: chance.below(2) == 0)
+    drafts = Map.of(Animal.all, animal => {
+      (Text(animal.name), "{["snug", "springy"][chance.below(2)]}.{chance.below(60)}.10")
+    })
+
+    store(tab, Saved { drafts }, is_heard: chance.below(2) == 0)
     look(tab, how, Animal.all[chance.below(6)])
-    expect has_saved(tab, drafts)
+    expect has_drafts(tab, drafts)
   }
 }
 
@@ -123,23 +117,23 @@ test "whichever of three tabs changes the marks, they all show what's saved" {
 test "no change in a tab that slept replaces threads that it hasn't shown" {
   set_time_limit(2m)
   tab = open_still()
-  tab.store(:local, "sugar-horse", `{"asides":{"horse":"snug.5.10"}}`)
+  store(tab, Saved { asides: only(:horse, "snug.5.10") })
   for start in [55, 85] { drag_beads(tab, start, start + 10) }
   tab.click("Undo")
-  drafts = `"horse":"snug.25.10"`
-  tab.store(:local, "sugar-horse", saved_with(drafts), is_heard: false)
+  drafts = only(:horse, "snug.25.10")
+  store(tab, Saved { drafts }, is_heard: false)
   make(tab, each(Edit.all), 100)
-  expect has_saved(tab, drafts) and listed(tab) == ["Limb 6 o'clock"]
+  expect has_drafts(tab, drafts) and listed(tab) == ["Limb 6 o'clock"]
 }
 
 test "no change in a tab that slept replaces threads that were set aside meanwhile" {
   set_time_limit(2m)
   tab = open_still()
-  tab.store(:local, "sugar-horse", `{"asides":{"horse":"snug.5.10"}}`)
+  store(tab, Saved { asides: only(:horse, "snug.5.10") })
   for start in [55, 85] { drag_beads(tab, start, start + 10) }
   tab.click("Undo")
-  newer = `{"drafts":{"horse":"snug.55.10"},"asides":{"horse":"snug.25.10"}}`
-  tab.store(:local, "sugar-horse", newer, is_heard: false)
+  newer = Saved { drafts: only(:horse, "snug.55.10"), asides: only(:horse, "snug.25.10") }
+  store(tab, newer, is_heard: false)
   make(tab, each(Edit.all), 100)
   expect listed(tab) == ["Limb 9 o'clock"] and tab.is_disabled("Undo")
   tab.click(swap_button)
@@ -165,7 +159,7 @@ test "a save from before threads could be set aside opens with nothing aside" {
   tab = open_stall()
   best = `{"recipe":"","likeness":50,"outline":[{"x":0,"y":0},{"x":90,"y":0},{"x":0,"y":90}]}`
   before = `{"latest":"horse","drafts":{"horse":"snug.25.10"},"bests":{"horse":` + best + `}}`
-  tab.store(:local, "sugar-horse", before)
+  store_text(tab, before)
   tab.reload()
   expect listed(tab) == ["Limb 6 o'clock"] and tab.is_visible("My best, 50%")
   expect not tab.is_visible(swap_button)
@@ -202,7 +196,7 @@ test "threads that couldn't be saved stay on the bench, even when another tab sa
   tab.click("Undo")
   expect listed(tab) == ["Limb 6 o'clock", "Limb 9 o'clock"]
   tab.set_storage_full(false)
-  tab.store(:local, "sugar-horse", saved_with(`"swan":"snug.25.10"`), is_heard: each(true, false))
+  store(tab, Saved { drafts: only(:swan, "snug.25.10") }, is_heard: each(true, false))
   wait(400ms)
   for animal in ["Swan", "Horse"] { tab.click(animal) }
   drag_beads(tab, 85, 95)

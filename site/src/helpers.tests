@@ -1,4 +1,3 @@
-import json { Json }
 import test_tabs { BrowserTab, TestColor, becomes_true, css, open_blank_tab, wait }
 import vectors { vec2 }
 import ./rules/animal { Animal }
@@ -8,6 +7,7 @@ import ./rules/outline { Point, inward_at }
 import ./rules/recipe
 import ./rules/ring { Bead }
 import ./rules/silhouette { silhouette_of }
+import ./save_helpers { put_on_loop, saved_threads }
 
 pub const stage = css("#stage")
 
@@ -44,24 +44,16 @@ const whole_page = css("html")
 // How far down the page has been scrolled.
 pub fn scrolled(tab: BrowserTab) -> F64 { -tab.bounding_box(whole_page).y }
 
-// Shows these threads on the horse.
+// A still tab, with these threads on the horse.
 pub fn open_with(threads: Str) -> BrowserTab {
   tab = open_still()
-  tab.store(:local, "sugar-horse", `{"drafts":{"horse":"` + threads + `"}}`)
-  wait(400ms)
+  put_on_loop(tab, threads)
   tab
 }
 
-pub fn saved(tab: BrowserTab) -> Text { tab.stored(:local, "sugar-horse") else "" }
-
-data Saved { drafts: Map<Text, Text> = Map() }
-Saved is Json
-
 // The saved marks in order, each as its two ends, such as "36 to 47".
 pub fn ends(tab: BrowserTab, animal: Animal = :horse) -> List<Text> {
-  written =
-    json.decode<Saved>(tab.stored(:local, "sugar-horse") else "\{}").drafts.get(animal.name) else ""
-  plan = recipe.parse(animal, written) else panic("not a plan")
+  plan = recipe.parse(animal, saved_threads(tab, animal)) else panic("not a plan")
   plan.marks.map(mark => "{mark.stretch.start} to {mark.stretch.end()}")
 }
 

@@ -2,8 +2,8 @@ import test_tabs { BrowserTab, css, wait }
 import vectors { vec2 }
 import ./helpers {
   ask_for_tip, borrow_masters, caption, drag_beads, hear_out, ice, knots, likeness, listed,
-  make_first_thread_snug, open_still, open_with, paint_at, pixel_of, point_to, pulls, said, saved,
-  stage, swap_button, thinking,
+  make_first_thread_snug, open_still, open_with, paint_at, pixel_of, point_to, pulls, said, stage,
+  swap_button, thinking,
 }
 import ./rules/animal { Animal }
 import ./rules/helpers as marks { tie }
@@ -13,6 +13,7 @@ import ./rules/outline { Point }
 import ./rules/piece
 import ./rules/recipe
 import ./rules/silhouette { silhouette_of }
+import ./save_helpers { Saved, only, saved, store }
 
 with test_tabs
 
@@ -242,7 +243,7 @@ test "a cut in another tab dismisses the tip, or stops his thinking" {
 test "he stops thinking at a refusal, a breath, another animal or a change, even one that's undone" {
   set_time_limit(3m)
   tab = open_still()
-  tab.store(:local, "sugar-horse", `{"asides":{"horse":"snug.5.10"}}`)
+  store(tab, Saved { asides: only(:horse, "snug.5.10") })
   for start in [55, 85] { drag_beads(tab, start, start + 10) }
   tab.click("Undo")
   start_asking(tab, false)
@@ -270,10 +271,10 @@ test "a tip outlasts another tab's save, unless that changes which marks are bor
   set_time_limit(2m)
   tab = open_still()
   start_asking(tab, true)
-  tab.store(:local, "sugar-horse", `{"drafts":{"swan":"snug.5.10"},"asides":{"horse":"snug.5.10"}}`)
+  store(tab, Saved { drafts: only(:swan, "snug.5.10"), asides: only(:horse, "snug.5.10") })
   tab.click("Horse")
   expect tab.is_visible(swap_button) and tab.is_visible("Try it")
-  tab.store(:local, "sugar-horse", `{"friends":{"horse":"slack.68.12"}}`)
+  store(tab, Saved { friends: only(:horse, "slack.68.12") })
   expect_silence(tab)
 }
 
@@ -281,9 +282,11 @@ test "in a tab that slept, a tip isn't made on threads that it wasn't worked out
   set_time_limit(2m)
   tab = open_still()
   start_asking(tab, true)
-  (newer, marks_left) =
-    each((`{"drafts":{"horse":"snug.25.10"}}`, 1), (`{"friends":{"horse":"slack.68.12"}}`, 0))
-  tab.store(:local, "sugar-horse", newer, is_heard: false)
+  (newer, marks_left) = each(
+    (Saved { drafts: only(:horse, "snug.25.10") }, 1),
+    (Saved { friends: only(:horse, "slack.68.12") }, 0),
+  )
+  store(tab, newer, is_heard: false)
   tab.click("Try it")
   expect listed(tab).size == marks_left and not pulls(tab).has("Slack")
   expect_silence(tab)

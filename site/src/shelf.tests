@@ -3,6 +3,7 @@ import ./helpers {
   blow, borrow_masters, drag_beads, horse_label, knots, likeness, listed, make_first_thread_snug,
   open_stall, open_still, stage, swap_button, tie_mine,
 }
+import ./save_helpers { Saved, only, store, store_text }
 
 with test_tabs
 
@@ -118,8 +119,8 @@ test "a friend's piece stays theirs, though another tab takes a new link while i
 test "a tab that slept through a borrowing doesn't shelve those marks" {
   tab = open_still()
   drag_beads(tab, 25, 35)
-  newer = `{"drafts":{"horse":"snug.25.10"},"friends":{"horse":"snug.25.10"}}`
-  tab.store(:local, "sugar-horse", newer, is_heard: false)
+  newer = Saved { drafts: only(:horse, "snug.25.10"), friends: only(:horse, "snug.25.10") }
+  store(tab, newer, is_heard: false)
   tab.click("Blow")
   expect tab.is_visible("A friend's piece") and horse_label(tab) == "Horse"
 }
@@ -147,11 +148,12 @@ test "an undo or a redo that has nothing to do doesn't overwrite another tab's t
 test "a saved plan with too many ties, or damaged text, gives a bare loop" {
   tab = open_stall()
   five = "snug.0.9-snug.20.9-snug.40.9-snug.60.9-snug.80.9"
-  tab.store(
-    :local,
-    "sugar-horse",
-    each("\{\"latest\":\"swan\",\"drafts\":\{\"swan\":\"{five}\"}}", "?"),
-  )
+  if each(true, false) {
+    store(tab, Saved { latest: "swan", drafts: only(:swan, five) })
+  } else {
+    store_text(tab, "?")
+  }
+
   tab.reload()
   expect listed(tab) == [] and tab.is_visible("Blow")
 }

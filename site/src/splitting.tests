@@ -1,9 +1,10 @@
 import test_tabs { BrowserTab, css, wait }
 import ./helpers {
   ask_for_tip, chosen, drag_beads, ends, ice, knots, likeness, listed, open_copied_link, open_still,
-  open_with, pulls, said, saved, stage, supplies, swap_button,
+  open_with, pulls, said, stage, supplies, swap_button,
 }
 import ./rules/recipe
+import ./save_helpers { Saved, only, saved, store }
 
 with test_tabs
 
@@ -222,7 +223,7 @@ test "a split shows in another tab, which can split the new half" {
 test "in a tab that slept, a split is dropped for the newer threads, and nothing stays chosen" {
   tab = open_with("snug.10.20-snug.60.20")
   tab.click("Adjust 2")
-  tab.store(:local, "sugar-horse", `{"drafts":{"horse":"snug.25.10"}}`, is_heard: false)
+  store(tab, Saved { drafts: only(:horse, "snug.25.10") }, is_heard: false)
   tab.click(split_button)
   wait(400ms)
   expect ends(tab) == ["25 to 35"] and knots(tab) == [25, 35] and chosen(tab) == []

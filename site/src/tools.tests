@@ -5,6 +5,7 @@ import ./helpers {
   tie_mine,
 }
 import ./rules/outline { Point }
+import ./save_helpers { put_on_loop }
 
 with test_tabs
 
@@ -84,7 +85,7 @@ fn work_on(tab: BrowserTab) -> (List<Text>, Bool) { (ends(tab), tab.is_visible(s
 fn make_history(tab: BrowserTab) -> List<(List<Text>, Bool)> {
   ten = "snug.0.5-snug.6.5-snug.12.5-snug.18.5-snug.24.5-snug.70.9-snug.90.9"
     + "-chill.40.4-chill.50.4-chill.60.4"
-  tab.store(:local, "sugar-horse", `{"drafts":{"horse":"` + ten + `"}}`)
+  put_on_loop(tab, ten)
   var history: List<(List<Text>, Bool)> = [work_on(tab)]
   for step in ["Start from these threads", "Start over", swap_button, "Start over", "tie", "tie"] {
     wait(600ms)

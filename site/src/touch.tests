@@ -3,12 +3,13 @@ import random
 import test_tabs { BrowserTab, wait }
 import vectors { vec2 }
 import ./helpers {
-  caption, chosen, drag, ends, ice, likeness, open_touch_screen, pixel_of, saved, scrolled, stage,
+  caption, chosen, drag, ends, ice, likeness, open_touch_screen, pixel_of, scrolled, stage,
 }
 import ./rules/helpers as marks { chill }
 import ./rules/lie { tag_of }
 import ./rules/limp
 import ./rules/outline { Point, inward_at }
+import ./save_helpers { put_on_loop, saved }
 
 with test_tabs
 
@@ -59,8 +60,7 @@ test "a finger drags a number that lies outside the loop, and the page doesn't s
 // A phone that shows a limb, and a cooled stretch whose number lies outside the loop.
 fn open_marked() -> BrowserTab {
   tab = open_touch_screen(390, 664)
-  tab.store(:local, "sugar-horse", `{"drafts":{"horse":"snug.36.11-chill.88.4"}}`)
-  wait(400ms)
+  put_on_loop(tab, "snug.36.11-chill.88.4")
   tab
 }
 
