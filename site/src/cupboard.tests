@@ -1,7 +1,7 @@
 import random
 import test_tabs { BrowserTab, css, wait }
 import ./helpers {
-  borrow_masters, drag_beads, knots, listed, open_stall, open_still, point_to, swap_button,
+  borrow_masters, drag_beads, knots, listed, open_stall, open_still, point_to, stage, swap_button,
 }
 import ./rules/limp
 import ./rules/animal { Animal }
@@ -212,4 +212,51 @@ test "threads that couldn't be saved are saved with the next change, once there'
   drag_beads(tab, 85, 95)
   tab.reload()
   expect listed(tab) == ["Limb 6 o'clock", "Limb 12 o'clock"]
+}
+
+test "each animal keeps its own threads, through a reload too" {
+  tab = open_stall()
+  drag_beads(tab, 25, 35)
+  drag_beads(tab, 55, 65)
+  tab.click("Undo")
+  tab.click("Swan")
+  drag_beads(tab, 85, 95, animal: :swan)
+  tab.reload()
+  wait(400ms)
+  expect tab.texts(css(".shelf [aria-pressed=true] .title")) == ["Swan"]
+  expect listed(tab) == ["Limb 12 o'clock"]
+  tab.click("Horse")
+  expect knots(tab) == [25, 35]
+}
+
+test "a redo is kept too" {
+  tab = open_stall()
+  drag_beads(tab, 25, 35)
+  tab.click("Undo")
+  tab.click("Redo")
+  tab.reload()
+  expect listed(tab) == ["Limb 6 o'clock"]
+}
+
+test "an undo or a redo that has nothing to do doesn't overwrite another tab's threads" {
+  (idle, busy) = (open_stall(), open_stall())
+  drag_beads(busy, 25, 35)
+  idle.focus(stage)
+  idle.press(each("ctrl+z", "ctrl+shift+z"))
+  wait(400ms)
+  busy.reload()
+  expect listed(busy) == ["Limb 6 o'clock"]
+}
+
+test "a saved plan with too many ties, or damaged text, gives a bare loop" {
+  tab = open_stall()
+  five = "snug.0.9-snug.20.9-snug.40.9-snug.60.9-snug.80.9"
+  if each(true, false) {
+    store(tab, Saved { latest: "swan", drafts: only(:swan, five) })
+  } else {
+    store_text(tab, "?")
+  }
+
+  tab.reload()
+  expect listed(tab) == [] and tab.is_visible("Blow")
 }

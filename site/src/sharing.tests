@@ -4,7 +4,7 @@ import ./helpers {
   copied_query, drag_beads, ice, knots, likeness, open_copied_link, open_stall, open_still,
   paint_of, tie_mine,
 }
-import ./picture { Picture }
+import ./png_helpers { Picture }
 import ./rules/animal { Animal }
 import ./rules/recipe
 

@@ -1,35 +1,11 @@
 import test_tabs { css, wait }
 import ./helpers {
-  blow, borrow_masters, drag_beads, horse_label, knots, likeness, listed, make_first_thread_snug,
-  open_stall, open_still, stage, swap_button, tie_mine,
+  blow, borrow_masters, drag_beads, horse_label, likeness, listed, make_first_thread_snug,
+  open_stall, open_still, swap_button, tie_mine,
 }
-import ./save_helpers { Saved, only, store, store_text }
+import ./save_helpers { Saved, only, store }
 
 with test_tabs
-
-test "each animal keeps its own threads, through a reload too" {
-  tab = open_stall()
-  drag_beads(tab, 25, 35)
-  drag_beads(tab, 55, 65)
-  tab.click("Undo")
-  tab.click("Swan")
-  drag_beads(tab, 85, 95, animal: :swan)
-  tab.reload()
-  wait(400ms)
-  expect tab.texts(css(".shelf [aria-pressed=true] .title")) == ["Swan"]
-  expect listed(tab) == ["Limb 12 o'clock"]
-  tab.click("Horse")
-  expect knots(tab) == [25, 35]
-}
-
-test "a redo is kept too" {
-  tab = open_stall()
-  drag_beads(tab, 25, 35)
-  tab.click("Undo")
-  tab.click("Redo")
-  tab.reload()
-  expect listed(tab) == ["Limb 6 o'clock"]
-}
 
 test "the shelf shows the best piece, and a worse one doesn't replace it" {
   tab = open_still()
@@ -133,27 +109,4 @@ test "two tabs that blow at the same time both get their piece on the shelf" {
   wait(4s)
   first.reload()
   expect horse_label(first) == "Horse, best 47%" and first.is_visible("Swan, best 60%")
-}
-
-test "an undo or a redo that has nothing to do doesn't overwrite another tab's threads" {
-  (idle, busy) = (open_stall(), open_stall())
-  drag_beads(busy, 25, 35)
-  idle.focus(stage)
-  idle.press(each("ctrl+z", "ctrl+shift+z"))
-  wait(400ms)
-  busy.reload()
-  expect listed(busy) == ["Limb 6 o'clock"]
-}
-
-test "a saved plan with too many ties, or damaged text, gives a bare loop" {
-  tab = open_stall()
-  five = "snug.0.9-snug.20.9-snug.40.9-snug.60.9-snug.80.9"
-  if each(true, false) {
-    store(tab, Saved { latest: "swan", drafts: only(:swan, five) })
-  } else {
-    store_text(tab, "?")
-  }
-
-  tab.reload()
-  expect listed(tab) == [] and tab.is_visible("Blow")
 }

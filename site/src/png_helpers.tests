@@ -1,4 +1,5 @@
-// Reads back a PNG that a canvas has saved. This copy of Stet has no png or gzip library.
+// Reads back a PNG that a canvas has saved, for sharing.tests. This copy of Stet has no png or gzip
+// library.
 import test_tabs { TestColor }
 import cursor/low_bits { Reader }
 
