@@ -2,7 +2,7 @@
 // model knows a set of marks only as the sorted parts of its recipe.
 import random
 import test_tabs { BrowserTab, css, wait }
-import ./helpers { drag_beads, horse_label, likeness, listed, open_still, swap_button }
+import ./helpers { byline, drag_beads, horse_label, likeness, listed, open_still, swap_button }
 import ./rules/recipe
 import ./save_helpers { saved_threads }
 
@@ -73,7 +73,7 @@ fn blow_loop(tab: BrowserTab, model: Model) {
   // Every likeness here has two digits, so the labels compare as text.
   best = max(before, "Horse, best {likeness(tab)[0]}")
   expect horse_label(tab) == if model.byline() == "Your piece" { best } else { before }
-  expect tab.texts(css(".byline")) == [model.byline()]
+  expect byline(tab) == [model.byline()]
   tab.click("Back to my threads")
 }
 

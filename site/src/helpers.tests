@@ -117,6 +117,10 @@ pub fn tie_mine(tab: BrowserTab) {
   for (from, to) in [(12, 22), (36, 47), (63, 83)] { drag_beads(tab, from, to) }
 }
 
+pub const masters_horse = "tight.36.11-snug.118.13-tight.12.10-snug.47.11-snug.63.27-slack.68.12"
+  + "-slack.103.14-chill.67.7-chill.114.2"
+
+pub const makes_it_yours = "Borrowed pieces stay off the shelf. Changing a mark makes it yours."
 pub const swap_button = "Swap with my earlier threads"
 
 // The tab has to ask for less motion, so that the master's piece is ready at once.
@@ -174,3 +178,5 @@ pub fn open_copied_link(tab: BrowserTab) -> BrowserTab {
 
 // What the shelf calls the horse, such as "Horse, best 56%". With no piece it's just "Horse".
 pub fn horse_label(tab: BrowserTab) -> Text { tab.name_of(css(".shelf button:first-child")) }
+
+pub fn byline(tab: BrowserTab) -> List<Text> { tab.texts(css(".byline")) }

@@ -1,5 +1,7 @@
-import test_tabs { css }
-import ./helpers { drag_beads, ice, knots, listed, open_stall, paint_at, supplies }
+import test_tabs { css, wait }
+import ./helpers {
+  chosen, drag_beads, ice, knots, listed, open_stall, paint_at, pulls, supplies, tie_mine,
+}
 import ./rules/limp
 
 with test_tabs
@@ -78,4 +80,18 @@ test "a row's button keeps the focus as it adjusts its mark, and the list gets i
   expect tab.is_focused("Wider")
   tab.press_in("Cut thread 1", "enter")
   expect listed(tab) == ["Limb 9 o'clock"] and tab.is_focused(css(".marks"))
+}
+
+test "another thread's pull leaves the chosen one chosen, and pressing it again is no step" {
+  tab = open_stall()
+  tie_mine(tab)
+  tab.click("Adjust 2")
+  for _ in 0..2 {
+    tab.click(css("[aria-label='Pull of thread 1'] button", text: "Tight"))
+    expect pulls(tab) == ["Tight", "Snug", "Snug"] and chosen(tab) == ["2"]
+    wait(1s)
+  }
+
+  tab.click("Undo")
+  expect pulls(tab) == ["Snug", "Snug", "Snug"] and chosen(tab) == []
 }

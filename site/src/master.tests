@@ -311,3 +311,15 @@ test "on a phone, a double tap asks once and tries once, and presses nothing beh
   expect listed(tab) == ["Limb 10 o'clock"] and tab.attribute(ice, "aria-pressed") == "false"
   expect caption(tab).starts_with("The more sugar")
 }
+
+test "asking lets go of a half-tied thread, and beginning another leaves the tip" {
+  set_time_limit(2m)
+  tab = open_still()
+  drag_beads(tab, 36, 36)
+  expect caption(tab) == "Now pick where the other end goes."
+  tip = ask_for_tip(tab)
+  expect tip == "Add a slack tie at 10 o'clock: from 47% to 55%."
+  drag_beads(tab, 47, 47)
+  expect listed(tab) == [] and caption(tab) == "Now pick where the other end goes."
+  expect said(tab) == tip and tab.is_visible("Try it")
+}

@@ -1,5 +1,9 @@
 import test_tabs { css }
-import ./helpers { blow, drag_beads, knots, likeness, open_stall, open_still, supplies }
+import ./helpers {
+  blow, byline, drag_beads, horse_label, knots, likeness, masters_horse, open_stall, open_still,
+  supplies,
+}
+import ./save_helpers { Saved, best_horse, store }
 
 with test_tabs
 
@@ -41,4 +45,18 @@ test "a double click on Blow leaves the verdict showing, for someone who asks fo
   tab = open_still()
   tab.double_click("Blow")
   expect likeness(tab) == ["47%"]
+}
+
+test "an old best with the master's marks is my best while it's watched, and his on the loop" {
+  tab = open_still()
+  store(tab, Saved { bests: best_horse(masters_horse, 50) })
+  tab.reload()
+  tab.click("My best, 50%")
+  expect byline(tab) == ["Your best piece"] and likeness(tab) == ["81%"]
+  expect not tab.is_visible("Ask for a tip") and horse_label(tab) == "Horse, best 50%"
+  tab.click("Start from these threads")
+  expect horse_label(tab) == "Horse, best 50%"
+  tab.click("Blow")
+  expect byline(tab) == ["The old master's piece"] and tab.is_visible("Ask for a tip")
+  expect horse_label(tab) == "Horse, best 50%"
 }

@@ -9,10 +9,14 @@ const storage_key = "sugar-horse"
 // Each animal's name, and its threads.
 pub type Recipes = Map<Text, Text>
 
+pub data SavedCorner is Json { x: Int, y: Int }
+pub data SavedBest is Json { recipe: Text, likeness: Int, outline: List<SavedCorner> }
+
 // A part that's none is left out of the save.
 pub data Saved {
   latest: Text? = none,
   drafts: Recipes? = none,
+  bests: Map<Text, SavedBest>? = none,
   asides: Recipes? = none,
   friends: Recipes? = none,
 }
@@ -21,6 +25,12 @@ Saved is Json
 
 pub fn only(animal: Animal, threads: Str) -> Recipes {
   Map.of([animal], it => (Text(it.name), Text(threads)))
+}
+
+// A shelf with just a horse, whose outline is a triangle.
+pub fn best_horse(threads: Str, likeness: Int) -> Map<Text, SavedBest> {
+  outline = [(0, 0), (90, 0), (0, 90)].map(((x, y)) => SavedCorner { x, y })
+  Map.of(["horse"], name => (Text(name), SavedBest { recipe: threads, likeness, outline }))
 }
 
 // Replaces the save, as another tab would. A tab that's asleep doesn't hear of that.

@@ -1,8 +1,8 @@
 import random
 import test_tabs { BrowserTab, TestColor, becomes_true, css, wait }
 import ./helpers {
-  copied_query, drag_beads, ice, knots, likeness, open_copied_link, open_stall, open_still,
-  paint_of, tie_mine,
+  byline, copied_query, drag_beads, horse_label, ice, knots, likeness, makes_it_yours,
+  masters_horse, open_copied_link, open_stall, open_still, paint_of, swap_button, tie_mine,
 }
 import ./png_helpers { Picture }
 import ./rules/animal { Animal }
@@ -98,11 +98,8 @@ test "a picture that's saved as soon as it's offered shows the finished piece on
 fn follow(tab: BrowserTab, marks: [Str], animal: Str = "horse") -> List<Text> {
   tab.visit("/?animal={animal}&threads={marks.join("-")}")
   wait(400ms)
-  tab.texts(css(".byline")) + likeness(tab)
+  byline(tab) + likeness(tab)
 }
-
-const masters_horse = "tight.36.11-snug.118.13-tight.12.10-snug.47.11-snug.63.27-slack.68.12"
-  + "-slack.103.14-chill.67.7-chill.114.2"
 
 test "a link to the master's horse bears his name, unless a mark is changed" {
   tab = open_still()
@@ -139,5 +136,16 @@ test "starting from a link to the master's piece still makes that the last link"
   tab.click("Start over")
   drag_beads(tab, 25, 35)
   tab.click("Blow")
-  expect tab.texts(css(".byline")) == ["Your piece"]
+  expect byline(tab) == ["Your piece"]
+}
+
+test "a link to my own marks is a friend's piece while it's watched, and mine once I start from it" {
+  tab = open_still()
+  tie_mine(tab)
+  expect follow(tab, ["snug.63.20", "snug.36.11", "snug.12.10"]) == ["A friend's piece", "56%"]
+  expect not tab.is_visible(makes_it_yours) and horse_label(tab) == "Horse"
+  tab.click("Start from these threads")
+  expect not tab.is_visible(swap_button)
+  tab.click("Blow")
+  expect byline(tab) == ["Your piece"] and horse_label(tab) == "Horse, best 56%"
 }

@@ -1,7 +1,7 @@
 import test_tabs { css, wait }
 import ./helpers {
-  blow, borrow_masters, drag_beads, horse_label, likeness, listed, make_first_thread_snug,
-  open_stall, open_still, swap_button, tie_mine,
+  blow, borrow_masters, caption, drag_beads, ends, horse_label, likeness, listed,
+  make_first_thread_snug, makes_it_yours, open_stall, open_still, swap_button, tie_mine,
 }
 import ./save_helpers { Saved, only, store }
 
@@ -34,8 +34,6 @@ test "a better piece takes the place of the one on the shelf" {
   tab.click("Blow")
   expect horse_label(tab) == "Horse, best 56%"
 }
-
-const makes_it_yours = "Borrowed pieces stay off the shelf. Changing a mark makes it yours."
 
 test "the master's marks blow his piece, which stays off the shelf until a mark is changed" {
   tab = open_still()
@@ -109,4 +107,15 @@ test "two tabs that blow at the same time both get their piece on the shelf" {
   wait(4s)
   first.reload()
   expect horse_label(first) == "Horse, best 47%" and first.is_visible("Swan, best 60%")
+}
+
+test "pressing the animal that's shown goes back to the loop, and keeps the last try and Undo" {
+  tab = open_still()
+  tie_mine(tab)
+  for button in ["Watch the master", "Horse"] { tab.click(button) }
+  expect likeness(tab) == [] and caption(tab).starts_with("The more sugar a thread cuts off")
+  for button in ["Blow", "Horse, best 56%"] { tab.click(button) }
+  expect caption(tab).starts_with("The dashes show your last try")
+  tab.click("Undo")
+  expect ends(tab) == ["12 to 22", "36 to 47"]
 }

@@ -156,3 +156,15 @@ test "a mouse still ties from the sky" {
   drag(tab, off_bead(30, 60.0), limp.points[90])
   expect ends(tab)[2..] == ["30 to 90"]
 }
+
+test "a finger that rests on the sky keeps a second from tying, until it lifts" {
+  tab = open_touch_screen(390, 664)
+  (box, bead) = (tab.bounding_box(stage), at_bead(tab, 36))
+  tab.finger_down(stage, box.width / 2.0, box.height - 20.0)
+  tab.finger_down(stage, bead.x, bead.y, finger: 2)
+  tab.finger_up(finger: 2)
+  expect caption(tab).starts_with("Drag between any two points")
+  tab.finger_up()
+  tap_bead(tab, 36)
+  expect caption(tab) == "Now pick where the other end goes."
+}

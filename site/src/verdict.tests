@@ -1,6 +1,6 @@
 import test_tabs { BrowserTab, css, wait }
 import vectors { vec2 }
-import ./helpers { blow, drag_beads, likeness, open_stall, open_still, tie_mine }
+import ./helpers { blow, byline, drag_beads, likeness, open_stall, open_still, tie_mine }
 import ./rules/outline { Point, area, bounds, center }
 
 with test_tabs
@@ -77,4 +77,22 @@ test "a won star is solid and an unwon one is hollow, in the verdict and on the 
   tab.click("Blow")
   expect likeness(tab) == ["56%"] and tab.texts(css(".verdict .stars")) == ["★☆☆"]
   expect tab.texts(css(".shelf .stars")) == ["★☆☆", "☆☆☆", "☆☆☆", "☆☆☆", "☆☆☆", "☆☆☆"]
+}
+
+fn remark_and_likeness(tab: BrowserTab) -> List<Text> {
+  tab.texts(css(".verdict h2")) + likeness(tab)
+}
+
+test "an elephant has a remark for each number of stars, and a bare link is a friend's piece" {
+  tab = open_still()
+  tab.visit("/?animal=elephant")
+  expect byline(tab) == ["A friend's piece"]
+  expect remark_and_likeness(tab) == ["A handsome potato", "69%"]
+  tab.visit("/?animal=elephant&threads=slack.8.12")
+  expect remark_and_likeness(tab) == ["An elephant, if you squint", "74%"]
+  tab.visit("/?animal=elephant&threads=slack.7.12-snug.58.10-snug.30.10")
+  expect remark_and_likeness(tab) == ["Very nearly an elephant", "79%"]
+  expect tab.is_visible("The next star is at 82%.")
+  for button in ["Back to my threads", "Watch the master"] { tab.click(button) }
+  expect remark_and_likeness(tab) == ["An elephant to be proud of", "87%"]
 }
