@@ -4,10 +4,10 @@ import widgets/dialog
 import widgets/toasts
 import ./bench
 import ./breath
+import ./rules/credit { Source }
 import ./rules/plan { Plan }
-import ./rules/work { Maker }
 
-pub action start_from(plan: Plan, maker: Maker) {
+pub action start_from(plan: Plan, source: Source) {
   skip if running
 
   // Another tab may set other threads aside while the question is open. A yes is only for these.
@@ -24,7 +24,7 @@ pub action start_from(plan: Plan, maker: Maker) {
     if not is_agreed { return }
   }
 
-  if not bench.borrow(plan, maker == :friend, at_risk) {
+  if not bench.borrow(plan, source == :link, at_risk) {
     toasts.show("Another tab changed your threads, so nothing was dropped.", kind: :warning)
   }
 

@@ -2,30 +2,27 @@
 import ./cupboard
 import ./hand
 import ./master
+import ./rules/credit { Credit, Source }
 import ./rules/piece { Piece }
 import ./rules/plan { Plan }
 import ./rules/show { Show, show_seconds }
-import ./rules/work { Maker }
-
-pub var maker = Maker.player
-
-// Whether the plan came from the loop, where it may be a borrowed one, or is only being watched.
-pub var is_from_loop = true
 
 // This is none while the player is tying.
 pub var show: Show? = none
 
+// Whose piece the show is of.
+pub var credit = Credit { source: :loop, maker: :player }
+
 // The last piece, whose outline stays behind the loop as a guide.
 pub var last_try: Piece? = none
 
-pub action blow(plan: Plan, by: Maker = :player) {
+pub action blow(plan: Plan, from: Source = :loop) {
   restart if running
 
   hand.empty()
   master.dismiss()
   Window.scroll_into_view("stage")
-  @is_from_loop = by == :player
-  @maker = if @is_from_loop { cupboard.maker_of(plan) } else { by }
+  @credit = credit_for(plan, from)
   @show = Show(plan)
   if Window.matches_media("(prefers-reduced-motion: reduce)") { advance(show_seconds) }
 
@@ -39,20 +36,24 @@ pub action blow(plan: Plan, by: Maker = :player) {
   }
 }
 
+fn credit_for(plan: Plan, source: Source) -> Credit {
+  Credit.of(plan, source, cupboard.kept.work(plan.animal))
+}
+
 fn advance(seconds: F64) {
   was_set = @show?.piece is not none
   if edit @show is some(playing) { playing.advance(seconds) }
-  if @maker == :player and not was_set and @show?.piece is some(piece) {
+  if @credit.can_be_shelved() and not was_set and @show?.piece is some(piece) {
     cupboard.offer(piece)
 
     // Another tab may have borrowed these very marks meanwhile, and then the piece was refused.
-    @maker = cupboard.maker_of(piece.plan)
+    @credit = credit_for(piece.plan, :loop)
   }
 }
 
 pub fn put_down() {
   blow.stop()
-  if @show.take()?.piece is some(piece) and @is_from_loop { @last_try = piece }
+  if @show.take()?.piece is some(piece) and not @credit.is_watched() { @last_try = piece }
 }
 
 pub fn clear_away() {

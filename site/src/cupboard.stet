@@ -4,14 +4,11 @@ import ./bench
 import ./rules/animal { Animal }
 import ./rules/keepsakes { Keepsakes }
 import ./rules/piece { Piece }
-import ./rules/plan { Plan }
-import ./rules/work { Maker, Work }
+import ./rules/work { Work }
 
 live slot = storage.slot("sugar-horse", Keepsakes(), on.outside_change: bench.catch_up())
 
 pub live kept = @slot.value
-
-pub fn maker_of(plan: Plan) -> Maker { @kept.work(plan.animal).maker_of(plan) }
 
 pub fn turn_to(animal: Animal) { @slot.change(it => it.turn_to(animal)) }
 

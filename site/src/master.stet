@@ -16,7 +16,7 @@ pub var progress: Percent = 0
 pub var answer: Answer? = none
 
 pub live can_be_asked =
-  breath.show is none or (breath.is_from_loop and breath.show?.piece is not none)
+  breath.show is none or (not breath.credit.is_watched() and breath.show?.piece is not none)
 
 pub live is_speaking = ask.running or @answer is not none
 pub live offered: Tip? = if @answer is some(:try_this(tip)) { tip } else { none }

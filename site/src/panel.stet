@@ -5,9 +5,9 @@ import ./borrowing
 import ./breath
 import ./cupboard
 import ./master
+import ./rules/credit { Source }
 import ./rules/plan { Plan }
 import ./rules/recipe
-import ./rules/work { Maker }
 import ./sharing { Sharing }
 import ./tip_card { AskButton }
 import ./tools { Tools }
@@ -22,9 +22,9 @@ fn press_main_button(event: PointerEvent) {
 }
 
 // The button that was pressed is about to go, so the focus moves to the one that stays.
-fn watch(plan: Plan, maker: Maker) {
+fn watch(plan: Plan, source: Source) {
   Window.focus("main")
-  breath.blow(plan, by: maker)
+  breath.blow(plan, from: source)
 }
 
 pub view Panel() {
@@ -35,14 +35,10 @@ pub view Panel() {
     }
     if @is_swelling { <p class="swelling">"Pffff…"</p> }
     if breath.show is some(show) and show.piece is some(piece) {
-      <Verdict
-        piece={piece}
-        byline={breath.maker.byline_for(piece.plan)}
-        is_borrowed={breath.is_from_loop and breath.maker != :player}
-      />
+      <Verdict piece={piece} credit={breath.credit}/>
       <Sharing show={show}/>
-      if not breath.is_from_loop {
-        <button class="quiet" on.click={borrowing.start_from(piece.plan, breath.maker)}>
+      if breath.credit.is_watched() {
+        <button class="quiet" on.click={borrowing.start_from(piece.plan, breath.credit.source)}>
           "Start from these threads"
         </button>
       }

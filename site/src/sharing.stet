@@ -23,7 +23,7 @@ pub fn open_link() {
   plan =
     sent else return toasts.show("That link is damaged, so here's your own loop.", kind: :warning)
   bench.choose(plan.animal)
-  breath.blow(plan, by: :friend)
+  breath.blow(plan, from: :link)
 }
 
 fn plan_from_link(name: Str, threads: Str) -> Plan? {

@@ -1,21 +1,22 @@
 // The panel that's shown once the piece has been blown.
 import ./figure { framing, path_of }
 import ./rules/animal { Animal }
+import ./rules/credit { Credit }
 import ./rules/piece { Piece, star_marks }
 import ./rules/silhouette { silhouette_of }
 
-pub view Verdict(piece: Piece, byline: Str, is_borrowed: Bool) {
+pub view Verdict(piece: Piece, credit: Credit) {
   live animal = piece.plan.animal
 
   <section class="verdict" aria-label="Verdict">
-    <p class="byline muted">{byline}</p>
+    <p class="byline muted">{credit.byline()}</p>
     <h2>{remark(@animal, piece.stars(), piece.plan.marks.any(mark => mark.is_limb()))}</h2>
     <p class="likeness"><strong>"{piece.likeness()}%"</strong> " alike"</p>
     <Stars count={piece.stars()}/>
     if star_marks(@animal).get(piece.stars()) is some(next) {
       <p class="next muted">"The next star is at {next}%."</p>
     }
-    if is_borrowed {
+    if credit.is_borrowed() {
       <p>"Borrowed pieces stay off the shelf. Changing a mark makes it yours."</p>
     }
     <Comparison piece={piece}/>

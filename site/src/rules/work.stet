@@ -2,20 +2,6 @@
 import ./plan { Plan, have_same_marks }
 import ./recipe
 
-// Whose plan is being blown. Only a new piece of the player's own can go on the shelf.
-pub table Maker | byline: Str {
-  player        | "Your piece"
-  shelf         | "Your best piece"
-  master        | "The old master's piece"
-  friend        | "A friend's piece"
-}
-
-// The master's marks are his, even if a friend sent them.
-pub fn Maker.byline_for(self, plan: Plan) -> Str {
-  is_masters = self == :friend and plan.is_like(recipe.masters(plan.animal))
-  if is_masters { Maker.master.byline } else { @byline }
-}
-
 // `plan` is on the loop, `aside` is the player's earlier threads, and `friends` is what was last
 // taken from a link. Where there's no such thing, that plan is bare.
 pub type Work { pub readonly plan: Plan, pub readonly aside: Plan, pub readonly friends: Plan }
@@ -40,13 +26,6 @@ pub fn Work.is_borrowed(self, plan: Plan) -> Bool {
       and (have_same_marks(plan, recipe.masters(@plan.animal)) or have_same_marks(plan, @friends)))
 
   not plan.is_bare() and (plan.is_like(recipe.masters(@plan.animal)) or plan.is_like(@friends))
-}
-
-pub fn Work.maker_of(self, plan: Plan) -> Maker {
-  claim (result == :player) != @is_borrowed(plan)
-
-  if not @is_borrowed(plan) { return :player }
-  if plan.is_like(recipe.masters(@plan.animal)) { :master } else { :friend }
 }
 
 // Whether the two have the same loop, and count the same marks as borrowed. What's aside may

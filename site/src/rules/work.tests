@@ -59,9 +59,3 @@ test "a swap leaves the loop's marks aside only if they're my own" {
   work.swap()
   expect work == Work(earlier, left, friends)
 }
-
-test "the master's marks are his, even if they came in a link" {
-  work = after_link(Work(bare, bare, friends), masters)
-  expect [masters, friends, bare].map(plan => work.maker_of(plan)) == [:master, :player, :player]
-  expect Work(bare, bare, friends).maker_of(friends) == :friend
-}
