@@ -12,6 +12,9 @@ const red = "#d92b2b"
 const dark_red = "#6e0f14"
 const ice = "#bfe9ff"
 
+// The white ring round the chosen mark's tag is this thick.
+const ring_width = 2.5
+
 pub fn paint_limp(pen: Pen, marks: [Mark]) {
   for mark in marks {
     if mark.is_chill() {
@@ -104,8 +107,9 @@ fn paint_tag(pen: Pen, mark: Mark, number: Int) {
 
 // Shows the three places where the chosen mark can be dragged.
 fn paint_handles(pen: Pen, mark: Mark) {
-  dot(pen, tag_of(mark), ring_radius - 1.25, "transparent")
-  stroke(pen, "white", 2.5)
+  // A stroke lies half outside its path, and the ring has to end where a press on it does.
+  dot(pen, tag_of(mark), ring_radius - ring_width / 2.0, "transparent")
+  stroke(pen, "white", ring_width)
   for bead in mark.stretch.ends() {
     dot(pen, limp.points[bead], 7.0, "white")
     stroke(pen, if mark.is_tie() { red } else { "#2f7fb8" }, 3.0)

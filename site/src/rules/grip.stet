@@ -53,6 +53,8 @@ fn Grip.stretch_for(self, kind: Kind) -> Stretch {
 }
 
 // Whether a mark's tag reaches a point. That includes its rim, and the chosen one's white ring.
+// The sizes are lie.stet's `ring_radius` and `rim_radius`, written out on purpose. If the claims
+// used those names, a slip there would change the claims along with the code, and still be proved.
 spec fn is_on_tag(point: Point, plan: Plan, chosen: Size?, index: Size) -> Bool {
   (tag_of(plan.marks[index]) - point).length() <= if chosen == index { 12.75 } else { 10.5 }
 }
@@ -89,13 +91,22 @@ pub fn grip_on_mark(point: Point, plan: Plan, chosen: Size?) -> Grip? {
   Grip { hold, from: bead, to: bead }
 }
 
-// The tag that shows at this point, or else the topmost of those that it just misses.
+// The tag that shows at this point, or else one that the press just misses.
 fn tag_at(point: Point, plan: Plan, chosen: Size?) -> Size? {
   distances = plan.marks.map(mark => (tag_of(mark) - point).length())
-  shown = distances.find_last_where(distance => distance <= rim_radius)
-  reach = if shown is none { finger_radius } else { ring_radius }
-  if chosen is some(index) and distances[index] <= reach { return index }
-  if shown is none { distances.find_last_where(distance => distance <= reach) } else { shown }
+  showing_tag(distances, chosen) else nearby_tag(distances, chosen)
+}
+
+// The topmost tag that's painted there. The chosen one's ring makes it a little larger.
+fn showing_tag(distances: [F64], chosen: Size?) -> Size? {
+  if chosen is some(index) and distances[index] <= ring_radius { return index }
+  distances.find_last_where(distance => distance <= rim_radius)
+}
+
+// The topmost tag that's within a finger's reach.
+fn nearby_tag(distances: [F64], chosen: Size?) -> Size? {
+  if chosen is some(index) and distances[index] <= finger_radius { return index }
+  distances.find_last_where(distance => distance <= finger_radius)
 }
 
 // The end that's at this point, and then the other one.

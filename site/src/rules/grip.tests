@@ -75,3 +75,23 @@ test "dropping a short mark's tag on the loop puts the mark there" (mark: Mark, 
   short = Mark { ..mark, stretch: Stretch { ..mark.stretch, span: min(mark.stretch.span, 12) } }
   expect Stretch.between(after_dragging_tag(short, limp.points[to]).middle(), to).span <= 2
 }
+
+test "a press that just misses takes the topmost tag in reach, unless another shows there" {
+  cooled = plan_of([chill(98, 4), chill(99, 4)])
+  (first, second) = (tag_of(cooled.marks[0]), tag_of(cooled.marks[1]))
+  onward = (second - first).normalize_or_zero()
+  choices: List<Size?> = [none, 0, 1]
+
+  // This is as far from one as from the other.
+  half_gap = (second - first).length() / 2.0
+  between =
+    first.mix(second, 0.5) + onward.perpendicular() * (12.9 * 12.9 - half_gap * half_gap).sqrt()
+  expect choices.map(chosen => tag_at(between, cooled, chosen)) == [1, 0, 1]
+
+  // This just misses the first, and is on the second.
+  expect choices.map(chosen => tag_at(first + onward * 12.9, cooled, chosen)) == [1, 1, 1]
+
+  // These are on the side that's away from the second.
+  expect choices.map(chosen => tag_at(first - onward * 12.9, cooled, chosen)) == [0, 0, 0]
+  expect choices.all(chosen => tag_at(first - onward * 13.1, cooled, chosen) is none)
+}

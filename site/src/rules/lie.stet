@@ -6,7 +6,7 @@ import ./ring { Stretch, bead_count }
 
 pub const tag_radius = 9.5
 
-// How far a tag reaches with its rim, and the chosen one with its ring.
+// How far a tag reaches with its rim, and the chosen one with the outer edge of its ring.
 pub const rim_radius = tag_radius + 1.0
 pub const ring_radius = tag_radius + 3.25
 
