@@ -14,7 +14,7 @@ pub var history = undo.History<Work>.new()
 pub live plan = @work.plan
 
 pub fn choose(animal: Animal) {
-  hand.empty()
+  hand.forget_gesture_and_choice()
   if animal == @plan.animal { return }
 
   // This comes first, since a save also picks up whatever other tabs have saved.
@@ -25,13 +25,13 @@ pub fn choose(animal: Animal) {
 
 // This is for the player's edits. It keeps nothing, so someone else's threads go through `borrow`.
 pub fn adopt(changed: Plan) {
-  if changed.marks.size == @plan.marks.size { hand.let_go() } else { hand.empty() }
+  if changed.marks.size == @plan.marks.size { hand.forget_gesture() } else { hand.forget_gesture_and_choice() }
   step_to(@work.with_plan(changed))
 }
 
 // Returns false if that would drop earlier threads other than those that were given up.
 pub fn borrow(taken: Plan, is_from_link: Bool, given_up: Plan?) -> Bool {
-  hand.empty()
+  hand.forget_gesture_and_choice()
   var changed = copy @work
   if not changed.borrow(taken, is_from_link, given_up) { return false }
   step_to(changed)
@@ -39,7 +39,7 @@ pub fn borrow(taken: Plan, is_from_link: Bool, given_up: Plan?) -> Bool {
 }
 
 pub fn swap() {
-  hand.empty()
+  hand.forget_gesture_and_choice()
   var changed = copy @work
   changed.swap()
   step_to(changed)
@@ -53,13 +53,13 @@ fn step_to(changed: Work) {
 }
 
 pub fn take_back() {
-  hand.empty()
+  hand.forget_gesture_and_choice()
   var changed = copy @work
   if @history.undo(edit changed) { keep(changed) }
 }
 
 pub fn redo() {
-  hand.empty()
+  hand.forget_gesture_and_choice()
   var changed = copy @work
   if @history.redo(edit changed) { keep(changed) }
 }
@@ -76,7 +76,7 @@ fn keep(changed: Work) {
 pub fn catch_up() {
   saved = cupboard.kept.work(@plan.animal)
   if saved == @work { return }
-  hand.empty()
+  hand.forget_gesture_and_choice()
   lay_out(saved)
   @history.clear()
 }
@@ -105,7 +105,7 @@ pub fn move(index: Size, stretch: Stretch) {
 pub fn split(index: Size) {
   var changed = copy @plan
   changed.split(index)
-  hand.let_go()
+  hand.forget_gesture()
   step_to(@work.with_plan(changed))
 }
 

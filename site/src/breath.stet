@@ -19,7 +19,7 @@ pub var last_try: Piece? = none
 pub action blow(plan: Plan, from: Source = :loop) {
   restart if running
 
-  hand.empty()
+  hand.forget_gesture_and_choice()
   master.dismiss()
   Window.scroll_into_view("stage")
   @credit = credit_for(plan, from)

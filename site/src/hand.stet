@@ -46,34 +46,34 @@ fn with_grip(take changed: Plan, held: Grip?) -> Plan {
   changed
 }
 
-// Forgets the gesture, and leaves the plan as it was.
-pub fn let_go() {
+// The plan stays as it was, and so does the choice.
+pub fn forget_gesture() {
   @grip = none
   @complaint = none
   @resting_at = none
 }
 
 // The grip and the choice name marks by their positions, so call this before those can change.
-pub fn empty() {
-  let_go()
+pub fn forget_gesture_and_choice() {
+  forget_gesture()
   @chosen = none
 }
 
 pub fn pick_up(picked: Tool) {
-  empty()
+  forget_gesture_and_choice()
   @tool = picked
 }
 
 pub fn choose(index: Size?) {
-  let_go()
+  forget_gesture()
   @chosen = index
 }
 
 pub fn hide_cursor() { @cursor = none }
 
-pub fn press(point: Point) {
+pub fn begin_press(point: Point) {
   if @grip is not none { return point_at(point) }
-  let_go()
+  forget_gesture()
   @cursor = none
   @resting_at = point
   @grip = grip_on_mark(point, bench.plan, @chosen)
@@ -92,19 +92,25 @@ pub fn point_at(point: Point) {
   @cursor = if is_free and is_near_loop(point) { bead } else { none }
 }
 
-// A tap on the loop with the thread fixes one end, and waits for a second tap.
-pub fn release(point: Point) {
+// This finishes the gesture, except that a tap on the loop with the thread fixes one end, and waits
+// for a second tap.
+pub fn end_press(point: Point) {
   @resting_at = none
   held = @grip else return
   if held.hold is not :new_mark(_) or not held.is_tap() {
     finish()
   } else if held.is_waiting or not is_near_loop(point) {
-    let_go()
+    forget_gesture()
   } else if @tool == :thread {
     @grip = Grip { ..held, is_waiting: true }
   } else {
     finish()
   }
+}
+
+// A tap that's clear of the loop lets go of the chosen mark, but a half-tied thread goes on waiting.
+pub fn tap_sky() {
+  if @grip is none { forget_gesture_and_choice() }
 }
 
 // Moves the cursor round the loop, as an arrow key does.

@@ -40,7 +40,7 @@ pub fn on_page(event: KeyEvent) {
     :undo => bench.take_back()
     :redo => bench.redo()
     :escape => {
-      hand.empty()
+      hand.forget_gesture_and_choice()
       master.dismiss()
       breath.put_down()
     }

@@ -25,7 +25,7 @@ pub action ask() {
   skip if running
 
   breath.put_down()
-  hand.empty()
+  hand.forget_gesture_and_choice()
   work = copy bench.work
   @asked_about = work
   @answer = none

@@ -40,55 +40,63 @@ live description = if breath.show?.piece is some(piece) {
   "A loop of sugar over the {bench.plan.animal.name}'s silhouette"
 }
 
-// The pointer that's pressed. Any other finger is ignored until it lifts.
-var pressed_id: Int? = none
+// A press's kind is settled as it begins, and any other pointer is ignored until it has ended.
+type Press =
+  // The hand follows it.
+  | working(pointer_id: Int)
+  // It can't change a mark, since it's a touch away from the loop, or the loop isn't showing.
+  | clear(pointer_id: Int)
+  // A second finger may still be on the canvas, and can scroll only if the first could.
+  | ended(was_clear: Bool)
 
-// Whether the latest press is left to the page, to scroll with. The hand isn't told of it.
-var is_left_to_page = false
+var press = Press.ended(was_clear: false)
+
+live can_touch_scroll = @press is :clear(_) | :ended(true)
 
 fn place_of(event: PointerEvent) -> Point { @tying_camera.to_picture(vec2(event.x, event.y)) }
 
-fn press(event: PointerEvent) {
-  if event.button != 0 or @pressed_id is not none { return }
-  @pressed_id = event.id
-  @is_left_to_page =
-    breath.show is not none or (event.touch and is_clear(place_of(event), bench.plan))
-  if not @is_left_to_page { hand.press(place_of(event)) }
+fn begin_press(event: PointerEvent) {
+  if event.button != 0 or @press is not :ended(_) { return }
+  if breath.show is not none or (event.touch and is_clear(place_of(event), bench.plan)) {
+    @press = :clear(event.id)
+  } else {
+    @press = :working(event.id)
+    hand.begin_press(place_of(event))
+  }
 }
 
 fn move(event: PointerEvent) {
   if breath.show is not none { return }
-  is_followed = if @pressed_id is some(id) {
-    id == event.id and not @is_left_to_page
-  } else {
-    not event.touch
-  }
-
-  if is_followed { hand.point_at(place_of(event)) }
+  is_hovering = @press is :ended(_) and not event.touch
+  if is_hovering or @press == :working(event.id) { hand.point_at(place_of(event)) }
 }
 
-fn release(event: PointerEvent) {
-  if @pressed_id != event.id { return }
-  @pressed_id = none
-  if not @is_left_to_page {
-    hand.release(place_of(event))
-  } else if hand.grip is none {
-    // The page didn't scroll, so this was a tap on the sky.
-    hand.empty()
+fn end_press(event: PointerEvent) {
+  if @press == :working(event.id) {
+    @press = :ended(was_clear: false)
+    hand.end_press(place_of(event))
+  } else if @press == :clear(event.id) {
+    @press = :ended(was_clear: true)
+
+    // If it had scrolled the page, the browser would have interrupted it.
+    hand.tap_sky()
   }
 }
 
 fn interrupt(event: PointerEvent) {
-  if @pressed_id != event.id { return }
-  @pressed_id = none
-  if not @is_left_to_page { hand.let_go() }
+  if @press == :working(event.id) {
+    @press = :ended(was_clear: false)
+    hand.forget_gesture()
+  } else if @press == :clear(event.id) {
+    @press = :ended(was_clear: true)
+  }
 }
 
 fn observe(canvas: HTMLCanvasElement) {
   ResizeObserver(_ => measure(canvas)).observe(canvas)
 
   // No style can stop just some of a canvas's touches from scrolling, and nor can a pointer event.
-  canvas.on_touchmove(event => if not @is_left_to_page { event.prevent_default() }, passive: false)
+  canvas.on_touchmove(event => if not @can_touch_scroll { event.prevent_default() }, passive: false)
 }
 
 fn measure(canvas: HTMLCanvasElement) {
@@ -117,9 +125,9 @@ pub view Stage() {
     aria-label={@description}
     on.keydown={keys.on_loop(event)}
     on.blur={hand.hide_cursor()}
-    on.pointerdown={press(event)}
+    on.pointerdown={begin_press(event)}
     on.pointermove={move(event)}
-    on.pointerup={release(event)}
+    on.pointerup={end_press(event)}
     on.pointercancel={interrupt(event)}
     on.lostpointercapture={interrupt(event)}
     on.pointerleave={hand.hide_cursor()}

@@ -168,3 +168,19 @@ test "a finger that rests on the sky keeps a second from tying, until it lifts" 
   tap_bead(tab, 36)
   expect caption(tab) == "Now pick where the other end goes."
 }
+
+test "a finger that stays after the first has lifted scrolls only if the first was clear" {
+  tab = open_touch_screen(390, 664)
+  box = tab.bounding_box(stage)
+  sky = vec2(box.width / 2.0, box.height - 20.0)
+  was_clear = each(true, false)
+  first = if was_clear { sky + vec2(60.0, 0.0) } else { at_bead(tab, 36) }
+  tab.finger_down(stage, first.x, first.y)
+  tab.finger_down(stage, sky.x, sky.y, finger: 2)
+  tab.finger_up()
+  tab.finger_move(stage, sky.x, 30.0, finger: 2)
+  tab.finger_up(finger: 2)
+  wait(600ms)
+  expect ends(tab) == []
+  expect if was_clear { scrolled(tab) > 100.0 } else { scrolled(tab) == 0.0 }
+}
