@@ -8,6 +8,10 @@ import ./rules/plan { Plan, Pull }
 import ./rules/ring { Stretch }
 import ./rules/work { Work }
 
+// What an edit does to the choice of a mark. An edit that removes any mark has to drop it, since
+// the hand knows marks by their positions.
+pub type Choice = kept | dropped
+
 pub var work = cupboard.kept.work(cupboard.kept.latest_animal())
 pub var history = undo.History<Work>.new()
 
@@ -23,9 +27,13 @@ pub fn choose(animal: Animal) {
   @history.clear()
 }
 
-// This is for the player's edits. It keeps nothing, so someone else's threads go through `borrow`.
-pub fn adopt(changed: Plan) {
-  if changed.marks.size == @plan.marks.size { hand.forget_gesture() } else { hand.forget_gesture_and_choice() }
+// This is for the player's edits. It sets nothing aside, so other threads go through `borrow`.
+pub fn adopt(changed: Plan, choice: Choice) {
+  match choice {
+    :kept => hand.forget_gesture()
+    :dropped => hand.forget_gesture_and_choice()
+  }
+
   step_to(@work.with_plan(changed))
 }
 
@@ -45,27 +53,27 @@ pub fn swap() {
   step_to(changed)
 }
 
-// Every change to the work comes through here, so each is one step to undo.
+// Makes an edit, a borrowing or a swap one step to undo, unless it changes nothing.
 fn step_to(changed: Work) {
   if changed == @work { return }
   @history.record(@work)
-  keep(changed)
+  save(changed)
 }
 
 pub fn take_back() {
   hand.forget_gesture_and_choice()
   var changed = copy @work
-  if @history.undo(edit changed) { keep(changed) }
+  if @history.undo(edit changed) { save(changed) }
 }
 
 pub fn redo() {
   hand.forget_gesture_and_choice()
   var changed = copy @work
-  if @history.redo(edit changed) { keep(changed) }
+  if @history.redo(edit changed) { save(changed) }
 }
 
 // A tab that was frozen may have missed another's threads, and then those win.
-fn keep(changed: Work) {
+fn save(changed: Work) {
   shown = copy @work
   lay_out(changed)
   cupboard.revise(shown, changed)
@@ -87,30 +95,29 @@ fn lay_out(changed: Work) {
   master.notice(changed)
 }
 
-pub fn start_over() { adopt(Plan(@plan.animal)) }
+pub fn start_over() { adopt(Plan(@plan.animal), choice: :dropped) }
 
 pub fn remove(index: Size) {
   var changed = copy @plan
   changed.remove(index)
-  adopt(changed)
+  adopt(changed, choice: :dropped)
 }
 
 pub fn move(index: Size, stretch: Stretch) {
   var changed = copy @plan
   changed.move(index, stretch)
-  adopt(changed)
+  adopt(changed, choice: :kept)
 }
 
-// No mark changes its number, so unlike other edits that add one, this keeps the choice.
+// The first half takes the limb's place in the list, so it stays chosen.
 pub fn split(index: Size) {
   var changed = copy @plan
   changed.split(index)
-  hand.forget_gesture()
-  step_to(@work.with_plan(changed))
+  adopt(changed, choice: :kept)
 }
 
 pub fn set_pull(index: Size, pull: Pull) {
   var changed = copy @plan
   changed.set_pull(index, pull)
-  adopt(changed)
+  adopt(changed, choice: :kept)
 }

@@ -108,7 +108,8 @@ pub fn end_press(point: Point) {
   }
 }
 
-// A tap that's clear of the loop lets go of the chosen mark, but a half-tied thread goes on waiting.
+// A tap that's clear of the loop lets go of the chosen mark, but a half-tied thread goes on
+// waiting.
 pub fn tap_sky() {
   if @grip is none { forget_gesture_and_choice() }
 }
@@ -147,7 +148,9 @@ fn finish() {
 
   var changed = copy bench.plan
   held.apply(edit changed) catch refusal { return complain(refusal) }
-  bench.adopt(changed)
+
+  // A mark that was dragged stays chosen, and beginning a new one left none chosen.
+  bench.adopt(changed, choice: :kept)
 }
 
 fn complain(refusal: Refusal) {

@@ -1,6 +1,6 @@
 import test_tabs { css, wait }
 import ./helpers {
-  chosen, drag_beads, ice, knots, listed, open_stall, paint_at, pulls, supplies, tie_mine,
+  caption, chosen, drag_beads, ice, knots, listed, open_stall, paint_at, pulls, supplies, tie_mine,
 }
 import ./rules/limp
 
@@ -94,4 +94,11 @@ test "another thread's pull leaves the chosen one chosen, and pressing it again 
 
   tab.click("Undo")
   expect pulls(tab) == ["Snug", "Snug", "Snug"] and chosen(tab) == []
+}
+
+test "starting over leaves nothing chosen" {
+  tab = open_stall()
+  drag_beads(tab, 25, 35)
+  for button in ["Adjust 1", "Start over"] { tab.click(button) }
+  expect caption(tab).starts_with("Drag between any two points")
 }

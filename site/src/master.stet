@@ -57,7 +57,12 @@ fn show_loop() {
 }
 
 pub fn take_tip() {
-  if @offered?.plan_for(bench.work) is some(changed) { bench.adopt(changed) }
+  tip = @offered else return
+  changed = tip.plan_for(bench.work) else return
+  match tip.change {
+    :add(_) | :adjust(_, :remove) => bench.adopt(changed, choice: :dropped)
+    :adjust(_, _) => bench.adopt(changed, choice: :kept)
+  }
 }
 
 pub fn dismiss() {

@@ -1,7 +1,7 @@
 import test_tabs { BrowserTab, css, wait }
 import vectors { vec2 }
 import ./helpers {
-  ask_for_tip, borrow_masters, caption, drag_beads, hear_out, ice, knots, likeness, listed,
+  ask_for_tip, borrow_masters, caption, chosen, drag_beads, hear_out, ice, knots, likeness, listed,
   make_first_thread_snug, open_still, open_with, paint_at, pixel_of, point_to, pulls, said, stage,
   swap_button, thinking,
 }
@@ -322,4 +322,20 @@ test "asking lets go of a half-tied thread, and beginning another leaves the tip
   drag_beads(tab, 47, 47)
   expect listed(tab) == [] and caption(tab) == "Now pick where the other end goes."
   expect said(tab) == tip and tab.is_visible("Try it")
+}
+
+test "a tip that adjusts a mark keeps the choice, and one that adds or cuts a mark drops it" {
+  set_time_limit(3m)
+  (threads, verb, stays_chosen) = each(
+    ("snug.3.9-snug.14.10-snug.36.11-snug.47.9-snug.62.22-snug.106.12", "Make", true),
+    ("snug.36.22-snug.62.22", "Add", false),
+    ("snug.20.20-snug.26.8", "Cut", false),
+  )
+
+  tab = open_with(threads)
+  expect ask_for_tip(tab).starts_with(verb)
+  tab.click("Adjust 1")
+  expect chosen(tab) == ["1"]
+  tab.click("Try it")
+  expect said(tab) == "" and chosen(tab).has("1") == stays_chosen
 }
