@@ -5,7 +5,6 @@
 :root {
   --font-heading: "Iowan Old Style", "Palatino Linotype", Palatino, Georgia, serif;
   --amber: #ffbe55;
-  --thread: #e0332f;
   --frost: #bfe9ff;
   --jade: #4be39a;
   --panel: #1b1832;

@@ -12,9 +12,9 @@ live advice = if breath.show is some(show) {
   "Drag its number to slide it, or drag either end."
 } else if hand.tool == :ice {
   "Drag along the loop to cool it. A limb bends toward its cold side."
-} else if breath.last_try is not none and not bench.plan.marks.is_empty() {
+} else if breath.last_try is not none and not bench.plan.is_bare() {
   "The dashes show your last try. Drag a number to move that thread."
-} else if bench.plan.marks.is_empty() {
+} else if bench.plan.is_bare() {
   "Drag between any two points on the loop to tie them. Try the two rings."
 } else if bench.plan.marks.last() is some(mark) and mark.is_tie() and not mark.is_limb() {
   "A thread across the middle holds the body in, and makes a waist. Drag a number to move it."

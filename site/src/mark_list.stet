@@ -9,7 +9,7 @@ import ./rules/ring { Stretch }
 
 pub view MarkList() {
   <div class="marks" tabindex="-1">
-    if bench.plan.marks.is_empty() { <Primer/> }
+    if bench.plan.is_bare() { <Primer/> }
     <ol aria-label="Threads and cooled stretches">
       // A row keeps the focus while its mark is adjusted. After a cut or a split the rows are new,
       // so the page drops the second half of a double click or tap.

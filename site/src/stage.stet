@@ -24,7 +24,7 @@ live workpiece = Tying {
   grip: hand.grip,
   chosen: hand.chosen,
   cursor: hand.cursor,
-  suggestion: if bench.plan.marks.is_empty() and hand.tool == :thread and master.offered is none {
+  suggestion: if bench.plan.is_bare() and hand.tool == :thread and master.offered is none {
     recipe.masters(bench.plan.animal).marks[0]
   } else {
     none

@@ -61,7 +61,7 @@ view Edits() {
     </button>
     <button
       class="ghost small"
-      disabled={bench.plan.marks.is_empty()}
+      disabled={bench.plan.is_bare()}
       on.click={bench.start_over()}
     >
       <Icon name={icons.eraser}/>"Start over"

@@ -2,7 +2,7 @@
 import browser
 import math { tau }
 import vectors { vec2 }
-import ../rules/camera { Camera }
+import ../rules/camera { Camera, usual_margin }
 import ../rules/outline { Point, inward_at }
 import ../rules/piece { Piece }
 import ../rules/show { Show }
@@ -40,7 +40,8 @@ pub fn paint(pen: Pen, first_camera: Camera, show: Show) {
 }
 
 fn follow(first_camera: Camera, show: Show, points: [Point]) -> Camera {
-  both = Camera.showing(points + silhouette_of(show.plan.animal).points, first_camera.size, 36.0)
+  silhouette = silhouette_of(show.plan.animal).points
+  both = Camera.showing(points + silhouette, first_camera.size, usual_margin)
   foot = vec2(0.0, (points.map(point => point.y).max() else 0.0) + stick_showing)
   mounted = Camera.showing(points + [foot], first_camera.size, 48.0)
   first_camera.mix(both, show.bubble.tightness()).mix(mounted, show.mounting())

@@ -1,12 +1,12 @@
 // The threads and the frost.
 import browser
 import ../rules/bubble { Bubble }
-import ../rules/lie { along_thread, outward, rim_radius, ring_radius, tag_of, tag_radius }
+import ../rules/lie { along_thread, rim_radius, ring_radius, tag_of, tag_radius }
 import ../rules/limp
 import ../rules/outline { Point }
 import ../rules/plan { Mark, Pull }
 import ../rules/ring { Stretch }
-import ./brush { Pen, dot, fill, stroke, stroke_dashed, trace_line }
+import ./brush { Pen, dot, stroke, stroke_dashed, trace_line }
 
 const red = "#d92b2b"
 const dark_red = "#6e0f14"
@@ -72,12 +72,12 @@ pub fn paint_thread(pen: Pen, line: [Point]) {
   paint_knot(pen, line[line.size - 1])
 }
 
-pub fn paint_knot(pen: Pen, at: Point) {
+fn paint_knot(pen: Pen, at: Point) {
   dot(pen, at, 5.4, dark_red)
   dot(pen, at, 4.4, red)
 }
 
-pub fn paint_frost(pen: Pen, line: [Point]) {
+fn paint_frost(pen: Pen, line: [Point]) {
   trace_line(pen, line)
   stroke(pen, "rgb(150 215 255 / 0.28)", 22.0)
   stroke(pen, "#5fa9dc", 14.0)

@@ -2,6 +2,9 @@
 import vectors { vec2 }
 import ./outline { Point, bounds }
 
+// This many units are left round the animal, both while it's tied and while it's blown.
+pub const usual_margin = 36.0
+
 // The master's card needs this many pixels at the canvas's foot, beyond the usual margin. They're
 // left free even when he's silent, so that the loop doesn't move when he speaks.
 const card_room = 32.0
@@ -18,8 +21,8 @@ pub fn Camera.showing(points: [Point], size: Point, margin: F64) -> Camera {
 
 // Shows the whole silhouette, unless the loop would then be too small for a finger.
 pub fn Camera.for_tying(silhouette: [Point], size: Point) -> Camera {
-  if Camera.showing(silhouette, size, 36.0).scale >= 0.7 {
-    above_card = Camera.showing(silhouette, size - vec2(0.0, card_room), 36.0)
+  if Camera.showing(silhouette, size, usual_margin).scale >= 0.7 {
+    above_card = Camera.showing(silhouette, size - vec2(0.0, card_room), usual_margin)
     return Camera { size, center: above_card.to_picture(size / 2.0), scale: above_card.scale }
   }
 

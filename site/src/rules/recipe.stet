@@ -64,5 +64,5 @@ table masters_text(animal: Animal) -> Text {
   :rabbit   => "snug.71.12-snug.83.11-snug.48.50-slack.118.10-snug.36.7-chill.43.10-chill.26.8-chill.1.4"
   :elephant => "slack.34.13-slack.8.12-snug.51.16-slack.118.5-snug.34.57-chill.62.5"
   :giraffe  =>
-    "snug.8.9-slack.18.7-snug.30.8-tight.41.10-tight.66.26-slack.74.5-snug.111.8" + "-chill.116.3"
+    "snug.8.9-slack.18.7-snug.30.8-tight.41.10-tight.66.26-slack.74.5-snug.111.8-chill.116.3"
 }
