@@ -1,6 +1,8 @@
 import test_tabs { css, wait }
 import vectors { vec2 }
-import ./helpers { open_stall, open_still, paint_at }
+import ./helpers {
+  blow, byline, drag_beads, horse_label, likeness, listed, open_stall, open_still, paint_at,
+}
 import ./rules/limp
 import ./save_helpers { put_on_loop }
 
@@ -12,6 +14,19 @@ test "the page opens on a limp loop over the horse's silhouette" {
   for bead in [0, 30, 60, 90] { expect paint_at(tab, limp.points[bead]) == :amber }
   expect paint_at(tab, vec2(-170.0, -150.0)) == :silhouette
   expect paint_at(tab, vec2(100.0, -130.0)) == :night
+}
+
+test "README.md's first horse comes out as it says" {
+  tab = open_stall(address: "/?animal=horse&threads=snug.12.10-snug.36.11-snug.63.20")
+  wait(3s)
+  expect likeness(tab) == ["56%"] and tab.count(css(".verdict .won")) == 1
+  tab.click("Start from these threads")
+  tab.click(css(".marks li:first-child button", text: "Slack"))
+  blow(tab)
+  expect byline(tab) == ["Your piece"] and horse_label(tab) == "Horse, best 57%"
+  tab.click("Back to my threads")
+  drag_beads(tab, 47, 58)
+  expect listed(tab).size == 4
 }
 
 test "choosing the swan paints its wing where the horse has nothing" {
