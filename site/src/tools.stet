@@ -59,11 +59,7 @@ view Edits() {
     >
       <Icon name={icons.redo_2}/>"Redo"
     </button>
-    <button
-      class="ghost small"
-      disabled={bench.plan.is_bare()}
-      on.click={bench.start_over()}
-    >
+    <button class="ghost small" disabled={bench.plan.is_bare()} on.click={bench.start_over()}>
       <Icon name={icons.eraser}/>"Start over"
     </button>
   </div>
